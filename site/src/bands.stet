@@ -79,3 +79,40 @@ pub fn weave(earlier: [Band], choice: Choice) -> Band {
 
   Band { choice, threads: choice.needs.map(need => tie(earlier, need)) }
 }
+
+// Whether the band still leans on the same thing, if she still has it.
+pub spec fn stays_tied(earlier: [Band], before: Thread?, now: Thread?) -> Bool {
+  if before is some(was) and has(earlier, was.way.thing) { now is some(it) and it.way == was.way }
+}
+
+fn retie(earlier: [Band], need: Need, before: Thread?) -> Thread? {
+  proved require if before is some(was) { need.ways.has(was.way) }
+  claim is_tied(earlier, need, result) and stays_tied(earlier, before, result)
+  claim if is_tied(earlier, need, before) { result == before }
+
+  if before is some(was) and source(earlier, was.way.thing) is some(from) {
+    return Thread { way: was.way, from }
+  }
+
+  tie(earlier, need)
+}
+
+// Whether each of a band's threads is a way to meet its need, whatever came before it.
+pub spec fn is_well_formed(band: Band) -> Bool {
+  band.threads.size == band.choice.needs.size and every at, need in band.choice.needs {
+    if band.threads[at] is some(it) { need.ways.has(it.way) }
+  }
+}
+
+// Weaves a band again over a different past. It only takes a substitute for a thing that's gone.
+pub fn reweave(earlier: [Band], band: Band) -> Band {
+  proved require is_well_formed(band)
+  claim result.choice == band.choice and is_sound(earlier, result)
+  claim result.holds() == can_weave(earlier, band.choice)
+  claim every at, before in band.threads { stays_tied(earlier, before, result.threads[at]) }
+  claim if is_sound(earlier, band) { result == band }
+
+  needs = band.choice.needs
+  threads = List.filled_by(needs.size, at => retie(earlier, needs[at], band.threads[at]))
+  Band { choice: band.choice, threads }
+}

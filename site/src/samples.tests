@@ -1,6 +1,8 @@
 // Small made-up choices for testing the rules, so that those tests don't depend on the story.
 import ./bands { Band, weave }
+import ./carpet { Carpet }
 import ./choices { Choice, Need, Way }
+import ./life { Life }
 import ./things { Thing }
 
 pub fn gaining(take gifts: List<Thing>) -> Choice { Choice { title: "Gain", gifts } }
@@ -19,6 +21,13 @@ pub fn woven(choices: [Choice]) -> List<Band> {
   for choice in choices { bands.push(weave(bands, choice)) }
 
   bands
+}
+
+pub fn finished(choices: [Choice]) -> Carpet {
+  var life = Life()
+  for choice in choices { expect life.add(choice) }
+
+  Carpet(life)
 }
 
 // What each of a band's threads leads to, as in "mare from 0".
