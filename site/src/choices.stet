@@ -22,3 +22,20 @@ pub fn Way.new(thing: Thing, line: Str, is_spent: Bool = false) -> Way {
 }
 
 pub fn Need.new(label: Str, take ways: List<Way>) -> Need { Need { label, ways } }
+
+// What comes to her at some age, whatever she has done, and the ways that she can answer it.
+pub data Chapter { age: Int, occasion: Occasion, prompt: Text, choices: List<Choice> }
+
+pub type Occasion =
+  | summer
+  | fair
+  | trade
+  | matchmaker
+  | winter
+  | crossroads
+  | merchant
+  | flood
+  | soldiers
+  | factory
+  | dimming
+  | last_carpet
