@@ -1,0 +1,45 @@
+// The words that she sings for a band.
+import ./bands { Band }
+import ./choices { Way }
+import ./things { Thing }
+
+// The thing that a line names is kept apart from its other words, so that the page can mark it.
+pub data Line { before: Text, named: Thing? = none, after: Text = "" }
+
+// Whatever a thread leads to is named in the verse, whether or not it's a substitute.
+pub fn verse(band: Band) -> List<Line> {
+  claim every thread in band.threads {
+    if thread is some(it) { result.any(line => line.named == it.way.thing) }
+  }
+
+  var lines: List<Line> = [Line { before: band.choice.opening }]
+  for thread in band.threads {
+    if thread is some(it) { lines.push(line_for(it.way)) }
+  }
+
+  lines.push(Line { before: band.choice.closing })
+  lines
+}
+
+fn line_for(way: Way) -> Line {
+  (before, after) = way.line.cut('*')
+  Line { before, named: way.thing, after: after else "" }
+}
+
+pub fn Line.name(self) -> Text {
+  thing = @named else return ""
+  if @before.is_empty() { capitalized(thing.label) } else { thing.label }
+}
+
+pub fn Line.words(self) -> Text { "{@before}{@name()}{@after}" }
+
+pub fn capitalized(words: Str) -> Text {
+  first = words.first_bytes(1)
+  "{first.upper_ascii()}{words[first.size..]}"
+}
+
+// Joins words as in "a, b or c".
+pub fn listed(words: [Text], joiner: Str) -> Text {
+  last = words.last() else return ""
+  if words.size == 1 { last } else { "{words[..words.size - 1].join(", ")} {joiner} {last}" }
+}
