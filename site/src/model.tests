@@ -1,0 +1,100 @@
+// Plays the real story at random, and compares the carpet with a plain model that keeps a set of
+// what she has, and shares no code with the rules.
+import ./carpet { Carpet }
+import ./choices { Choice, Way }
+import ./codes
+import ./life { Life }
+import ./story { chapters, row_count }
+import ./things { Thing }
+
+type Row = Int where 0 <= it < 12
+type Pick = Int where 0 <= it < 3
+type Step = unpick(Row, Pick) | mend(Row, Pick) | restore
+
+// Takes the next choice along wherever the one that's picked is out of her reach.
+fn lived(picks: [Pick; 12]) -> Life {
+  var life = Life()
+  for row, pick in picks {
+    for offset in 0..3 {
+      if life.add(chapters[row].choices[(pick + offset) % 3]) { break }
+    }
+  }
+
+  life
+}
+
+// Returns the ways that she'd take, or none if she can't make the choice.
+fn ways_for(choice: Choice, owned: Set<Thing>, usual: [Way]) -> List<Way>? {
+  var ways = List<Way>()
+  for need in choice.needs {
+    open = need.ways.filter(way => owned.has(way.thing))
+    ways.push(open.first_where(way => usual.has(way)) else try open.first())
+  }
+
+  ways
+}
+
+fn expect_model_agrees(carpet: Carpet) {
+  var owned = Set<Thing>()
+  for row, band in carpet.bands {
+    first = carpet.first.bands[row]
+    usual = first.threads.filter_map(thread => thread.map(it => it.way))
+    is_possible = ways_for(first.choice, owned, usual) is not none
+    if row != carpet.unpicked {
+      expect (band.holds() and band.choice == first.choice) == is_possible
+    }
+
+    if not band.holds() { continue }
+    ways = ways_for(band.choice, owned, usual) else panic("row {row} shouldn't hold")
+    expect band.threads.filter_map(thread => thread.map(it => it.way)) == ways
+    for way in ways {
+      if way.is_spent { _ = owned.swap_remove(way.thing) }
+    }
+
+    for gift in band.choice.gifts { _ = owned.add(gift) }
+  }
+}
+
+test "any play agrees with the model, and reads back from its letters" (
+  picks: [Pick; 12],
+  steps: List<Step>,
+) {
+  start = Carpet(lived(picks))
+  var carpet = copy start
+  expect carpet.bands.size == row_count
+  for step in steps {
+    match step {
+      :unpick(row, pick) => _ = carpet.unpick(row, chapters[row].choices[pick])
+      :mend(row, pick) => _ = carpet.mend(row, chapters[row].choices[pick])
+      :restore => carpet.restore()
+    }
+
+    expect_model_agrees(carpet)
+    expect codes.read_carpet(start.first, codes.spell(carpet.bands)) == carpet
+  }
+
+  carpet.restore()
+  expect carpet == start
+  expect codes.read_life(codes.spell(start.bands)) == start.first
+}
+
+test "after any unpicking, mending from the bottom up makes the carpet whole" (
+  picks: [Pick; 12],
+  mends: [Pick; 12],
+) {
+  start = Carpet(lived(picks))
+  for row in 0..6 {
+    var carpet = copy start
+    _ = carpet.unpick(row, chapters[row].choices[mends[row]])
+    for later in row + 1..row_count {
+      for offset in 0..3 {
+        if carpet.bands[later].holds() { break }
+        _ = carpet.mend(later, chapters[later].choices[(mends[later] + offset) % 3])
+      }
+    }
+
+    expect_model_agrees(carpet)
+    expect carpet.bands.all(band => band.holds())
+    expect carpet.bands[..row] == start.bands[..row]
+  }
+}
