@@ -2,6 +2,7 @@
 import ./bands { Band, weave }
 import ./carpet { Carpet }
 import ./choices { Choice, Need, Way }
+import ./codes
 import ./life { Life }
 import ./things { Thing }
 
@@ -33,4 +34,10 @@ pub fn finished(choices: [Choice]) -> Carpet {
 // What each of a band's threads leads to, as in "mare from 0".
 pub fn ends(band: Band) -> List<Text> {
   band.threads.map(thread => thread.map(it => "{it.way.thing.name} from {it.from}") else "loose")
+}
+
+// A carpet of the real story, from the letters of its first life and of its present one.
+pub fn spelled(first: Str, now: Str) -> Carpet {
+  life = codes.read_life(first) else panic("no life is spelled {first}")
+  codes.read_carpet(life, now) else panic("no carpet is spelled {now}")
 }
