@@ -1,0 +1,142 @@
+// The weaver's chart: which dye each knot of the carpet has. Knots are counted from the bottom
+// left, which is the order that they're tied in.
+import ./bands { Band }
+import ./codes { option_number }
+import ./dyes { Dye }
+import ./figures { Figure }
+import ./story { chapters, row_count }
+
+pub const border = 9
+pub const band_height = 15
+
+// A band is mirrored about its middle. Each half has three places for figures, counted from the
+// edge, with what the band needed on the outside and what it brought on the inside.
+pub const places = 3
+pub const place_width = 13
+const medallion_width = 21
+
+pub const width = 2 * (border + places * place_width) + medallion_width
+pub const height = 2 * border + row_count * band_height
+const middle = width / 2
+
+// Warm and cool rows take turns, and each of a row's choices has its own ground.
+const grounds: List<List<Dye>> = [[:madder, :rust, :wine], [:indigo, :teal, :pine]]
+
+// A knot is none where the warp is bare.
+pub type Knots = List<Dye?>
+
+pub fn band_bottom(row: Int) -> Int { border + row * band_height }
+
+pub fn place_of_need(at: Int) -> Int { at }
+
+pub fn place_of_gift(at: Int) -> Int { places - 1 - at }
+
+pub fn ground(row: Size, option: Size) -> Dye { grounds[row % 2][option] }
+
+// The knots depend on nothing but the bands, and each band's on nothing but that band.
+pub fn chart(bands: [Band]) -> Knots {
+  var knots = end_knots(0)
+  for row, band in bands { knots.append(band_knots(row, band)) }
+
+  if bands.size == row_count { knots.append(end_knots(height - border)) }
+  knots.grow_by(width * height - knots.size, none)
+  knots
+}
+
+pub fn count_changed(before: Knots, after: Knots) -> Int {
+  var count = 0
+  for at, knot in before {
+    if knot != after[at] { count += 1 }
+  }
+
+  count
+}
+
+fn end_knots(bottom: Int) -> Knots {
+  List.filled_by(width * border, at => some(border_knot(at % width, bottom + at / width)))
+}
+
+fn band_knots(row: Size, band: Band) -> Knots {
+  design = Design {
+    ground: ground(row, option_number(row, band.choice)),
+    occasion: figures.of_occasion(chapters[row].occasion),
+    placed: placed_figures(band),
+  }
+
+  is_hole = not band.holds()
+  List.filled_by(width * band_height, at => {
+    (x, y) = (at % width, at / width)
+    from_edge = min(x, width - 1 - x)
+    if from_edge < border { return some(border_knot(x, band_bottom(row) + y)) }
+    if is_hole and is_torn(x, y, row) { return none }
+    some(design.knot(x, y))
+  })
+}
+
+fn placed_figures(band: Band) -> List<Figure> {
+  var placed = List.filled(places, figures.filler)
+  for at, thread in band.threads {
+    if thread is some(it) { placed[place_of_need(at)] = figures.of_thing(it.way.thing) }
+  }
+
+  for at, gift in band.choice.gifts { placed[place_of_gift(at)] = figures.of_thing(gift) }
+
+  placed
+}
+
+type Design { ground: Dye, occasion: Figure, placed: List<Figure> }
+
+// `y` counts up from the bottom of the band.
+fn Design.knot(self, x: Int, y: Int) -> Dye {
+  if y == 0 {
+    return if x % 2 == 0 { :soot } else { :camel }
+  }
+
+  if y == band_height - 1 { return :soot }
+  inward = min(x, width - 1 - x) - border
+  if inward >= places * place_width { return @medallion_knot(x - middle, y - band_height / 2) }
+  @placed[inward / place_width].at(inward % place_width - 1, band_height - 3 - y) else @ground
+}
+
+// The medallion is a dark hexagon with the occasion's figure in it, measured from its center.
+fn Design.medallion_knot(self, right: Int, up: Int) -> Dye {
+  reach = right.abs() + (up.abs() + 1) / 2
+  if reach > medallion_width / 2 { return @ground }
+  if reach == medallion_width / 2 { return :saffron }
+  @occasion.at(figures.size / 2 + right, figures.size / 2 - up) else :soot
+}
+
+// A hole tears away both halves of a band. The medallion stays, since the occasion still comes.
+fn is_torn(x: Int, y: Int, row: Int) -> Bool {
+  across = (x - middle).abs()
+  from_guard = min(y, band_height - 1 - y)
+  fray = noise(y + row * band_height, (x - middle).clamp(-1, 1)) % 4 + max(3 - from_guard, 0)
+  across > medallion_width / 2 + fray / 2
+    and across < middle - border - fray + 1
+    and from_guard > noise(x / 2, row * 2 + y / 8) % 3 / 2
+}
+
+// The border is a run of diamonds on ivory, between narrow guard stripes.
+fn border_knot(x: Int, y: Int) -> Dye {
+  (from_side, from_end) = (min(x, width - 1 - x), min(y, height - 1 - y))
+  (depth, along) = (min(from_side, from_end), max(from_side, from_end))
+  match depth {
+    0 | 8 => :soot
+    1 | 7 => if along % 3 == 1 { :saffron } else { :madder }
+    else => diamond_knot((along % border - 4).abs(), (depth - 4).abs(), along / border)
+  }
+}
+
+fn diamond_knot(along: Int, across: Int, number: Int) -> Dye {
+  match along + across {
+    0 => :saffron
+    1 | 2 => if number % 2 == 0 { :indigo } else { :madder }
+    else => if along == 4 and across != 1 { :pine } else { :ivory }
+  }
+}
+
+// The same unevenness every time, so that a carpet never depends on chance.
+pub fn noise(x: Int, y: Int) -> Int {
+  mixed = (u32.wrap(x) *% 374_761_393) +% (u32.wrap(y) *% 668_265_263)
+  Int(((mixed ^ (mixed >> 13)) *% 1_274_126_177) >> 16)
+}
