@@ -1,0 +1,14 @@
+import ./samples { spelled }
+
+test "the cloth catches up with a chart, even after giving up on another" {
+  carpet = spelled("aaaaaaaaaaaa", "bababa-aaaaa")
+  (first, second) = (chart.chart(carpet.first.bands), chart.chart(carpet.bands))
+  var cloth = Cloth()
+  expect cloth.lines_to_tie(first).size == chart.height
+  for line in 0..100 { cloth.tie_line(line, first) }
+
+  expect cloth.lines_to_tie(first).first() == 100
+  for line in cloth.lines_to_tie(second) { cloth.tie_line(line, second) }
+
+  expect cloth.knots == second
+}
