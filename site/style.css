@@ -10,6 +10,9 @@
   --night: #1b1311;
   --paper: #f5ecd9;
   --ink: #2c1f1a;
+  --faded: #6b584b;
+  --rule: #d9c9a9;
+  --madder: #922224;
 }
 
 body { margin: 0; background: var(--night) }
@@ -37,4 +40,99 @@ main {
 
 .layers, .layers canvas { position: absolute; width: calc(var(--knot) * 153); height: 100% }
 
-.panel { overflow-y: auto; padding: 1.5rem 2rem; color: var(--ink); background: var(--paper) }
+/* The panel */
+
+.panel {
+  display: flex;
+  flex-direction: column;
+  gap: 1.1rem;
+  overflow-y: auto;
+  padding: 1rem 1.9rem 1.75rem;
+  color: var(--ink);
+  background: var(--paper);
+  border-left: 5px double var(--madder);
+}
+
+.panel section { display: grid; gap: 0.65rem }
+.panel :is(h1, h2, h3, p, blockquote) { margin: 0 }
+#heading { outline: none }
+
+.eyebrow {
+  font-size: 0.75rem;
+  font-weight: 700;
+  letter-spacing: 0.12em;
+  text-transform: uppercase;
+  color: var(--faded);
+}
+
+h2.eyebrow { color: var(--madder) }
+.prompt { font-size: 1.17rem; line-height: 1.35 }
+
+.panel .welcome { gap: 1.3rem; margin-block: auto; font-size: 1.1rem }
+.welcome h1 { font-size: clamp(2.1rem, 4vw, 3.3rem); line-height: 1; color: var(--madder) }
+.welcome button { padding: 0.7rem 1.2rem; height: auto; font-size: 1.05rem }
+
+/* Verses */
+
+.person { --kind: #a8322c }
+.skill { --kind: #7d5a00 }
+.possession { --kind: #1f5b8a }
+
+.verse { padding: 0; border: 0; font-size: 1.12rem; font-style: italic; line-height: 1.42; color: var(--ink) }
+.verse p { padding-left: 1.2em; text-indent: -1.2em }
+.verse b { color: var(--kind) }
+
+.panel .sung { gap: 0.35rem; padding-bottom: 1rem; border-bottom: 1px solid var(--rule) }
+
+@media (prefers-reduced-motion: no-preference) {
+  .sung .verse p { animation: sing 0.6s both }
+  .sung .verse p:nth-child(2) { animation-delay: 0.2s }
+  .sung .verse p:nth-child(3) { animation-delay: 0.4s }
+  .sung .verse p:nth-child(4) { animation-delay: 0.6s }
+}
+
+@keyframes sing { from { opacity: 0; translate: 0 0.3em } }
+
+/* Choices */
+
+.cards { display: grid; gap: 0.5rem }
+
+.option {
+  display: grid;
+  justify-content: stretch;
+  gap: 0.25rem;
+  width: 100%;
+  padding: 0.55rem 0.85rem 0.65rem;
+  text-align: start;
+  white-space: normal;
+  background: #fffaf0;
+  border: 1px solid var(--rule);
+  border-radius: var(--radius);
+  box-shadow: 0 1px 2px rgb(80 50 20 / 0.12);
+  cursor: pointer;
+}
+
+.option strong { font-size: 1.1rem }
+.option:enabled:hover { border-color: var(--madder); box-shadow: 0 0 0 1px var(--madder) }
+.option:disabled { opacity: 1; color: var(--faded); background: none; border-style: dashed; box-shadow: none; cursor: not-allowed }
+.option:disabled canvas { opacity: 0.5 }
+
+.terms { display: grid; gap: 0.2rem }
+.term { font-size: 0.92rem; line-height: 1.4; color: var(--faded) }
+.term small { font-size: 0.82rem }
+.cost { color: var(--madder) }
+.gifts .chip-of, .belongings .chip-of { margin-right: 0.6rem }
+.belongings { line-height: 2.1 }
+
+.chip-of { display: inline-block; font-weight: 700; white-space: nowrap; color: var(--kind) }
+
+.chip-of canvas {
+  display: inline-block;
+  width: 26px;
+  height: 26px;
+  margin-right: 0.3rem;
+  vertical-align: middle;
+  background: #2a2040;
+  border-radius: 3px;
+  image-rendering: pixelated;
+}

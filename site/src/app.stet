@@ -1,15 +1,19 @@
-import ./codes
 import ./loom { Loom }
-
-const sample = codes.read_life("aaaaaaaaaaaa") else panic("the sample is a life")
+import ./session
+import ./views/weaving { Weaving }
+import ./views/welcome { Welcome }
 
 view Page() {
   <main class="light">
     <div class="stage">
-      <div class="loom"><Loom bands={sample.bands} is_instant={false}/></div>
+      <div class="loom"><Loom bands={session.on_loom} is_instant={false}/></div>
     </div>
-    <div class="panel">
-      <h1>"Unpick One Row"</h1>
+    <div id="panel" class="panel">
+      match session.stage {
+        :welcome => <Welcome/>
+        :weaving(life) => <Weaving life={life}/>
+        :finished(_) => <h2 id="heading" tabindex="-1">"The carpet is finished"</h2>
+      }
     </div>
   </main>
 }

@@ -1,0 +1,58 @@
+// The choices that a row offers, with what each would need and bring.
+import ../bands { Band, Thread, weave }
+import ../choices { Choice, Need }
+import ../story { chapters }
+import ../verses { capitalized, listed }
+import ./chips { Chip, Chips }
+
+// The row is the one that follows the earlier bands.
+pub view Cards(earlier: [Band], leave_out: Choice? = none, on.pick: Choice) {
+  <div class="cards">
+    for option, choice in chapters[earlier.size].choices key option {
+      if choice == leave_out { continue }
+      band = weave(earlier, choice)
+      <button
+        class="plain option"
+        aria-label={choice.title}
+        aria-describedby="option-{option}"
+        disabled={not band.holds()}
+        on.click={if is_first_click(event) { on.pick(choice) }}
+      >
+        <strong>{choice.title}</strong>
+        <span id="option-{option}" class="terms">
+          for at, need in choice.needs key at { <Terms need={need} thread={band.threads[at]}/> }
+          <Gifts choice={choice}/>
+        </span>
+      </button>
+    }
+  </div>
+}
+
+// A press puts new buttons under the pointer, which the rest of a double click mustn't press too.
+pub fn is_first_click(event: PointerEvent) -> Bool { event.click_count <= 1 }
+
+view Terms(need: Need, thread: Thread?) {
+  <span class="term">
+    if thread is some(it) {
+      others = need.ways.filter(way => way != it.way).map(way => Text(way.thing.label))
+      <span>"{capitalized(need.label)}: "</span>
+      <Chip thing={it.way.thing}/>
+      if it.way.is_spent { <em class="cost">" given up"</em> }
+      <small>" ({listed(others, "or")} would also do)"</small>
+    } else {
+      <span class="lack">"She lacks {need.label}: {ways_to_meet(need)}."</span>
+    }
+  </span>
+}
+
+pub fn ways_to_meet(need: Need) -> Text {
+  listed(need.ways.map(way => Text(way.thing.label)), "or")
+}
+
+pub view Gifts(choice: Choice) {
+  if not choice.gifts.is_empty() {
+    <span class="term gifts">"Brings " <Chips things={choice.gifts}/></span>
+  } else if choice.needs.is_empty() {
+    <span class="term">"Needs nothing at all."</span>
+  }
+}

@@ -1,0 +1,54 @@
+import test_tabs { BrowserTab, css, open_tab }
+
+with test_tabs
+
+fn weave(titles: [Str]) -> BrowserTab {
+  tab = open_tab("/")
+  tab.click("Weave her life")
+  for title in titles { tab.click(title) }
+
+  tab
+}
+
+test "each choice is sung, and leads to the next age" {
+  tab = weave(["Follow the goats", "Choose the grey foal", "Join the salt caravan"])
+  expect tab.texts(css(".verse p")) == [
+    "When Davit’s camels came, I begged to go.",
+    "I brought the mare, and she could bear a load,",
+    "And so I learned to buy when salt is low.",
+  ]
+  expect tab.texts(css("#heading")) == ["Row 4 of 12 · Age 19"]
+  expect tab.is_focused(css("#heading"))
+}
+
+test "a choice that she can't make is closed, and says what's lacking" {
+  tab = weave(["Follow the goats", "Choose the grey foal"])
+  expect tab.is_disabled("Learn from the dyer") and tab.is_enabled("Join the salt caravan")
+  expect tab.texts(css(".lack"))
+    == ["She lacks a way to win her over: fine knotting, reading or the bracelet."]
+}
+
+test "a choice says what it will cost, and that leaves her belongings until it's taken back" {
+  tab = weave(["Follow the goats", "Bargain for a bracelet"])
+  expect tab.texts(css("#option-0 .term"))[0]
+    == "A way to win her over: the bracelet given up (fine knotting or reading would also do)"
+  tab.click("Learn from the dyer")
+  expect tab.texts(css(".belongings .chip-of"))
+    == ["Idris", "Anush", "pathfinding", "haggling", "dye craft"]
+  tab.click("Take back a row")
+  expect tab.texts(css(".belongings .chip-of"))
+    == ["Idris", "pathfinding", "haggling", "the bracelet"]
+}
+
+test "a double click weaves one row, and there's nothing to take back before the first" {
+  tab = weave([])
+  expect tab.is_disabled("Take back a row")
+  tab.double_click(css(".option:first-child"))
+  expect tab.texts(css("#heading")) == ["Row 2 of 12 · Age 11"]
+}
+
+test "she can choose the rest herself" {
+  tab = weave(["Follow the goats"])
+  tab.click("Let her choose the rest")
+  expect tab.texts(css("#heading")) == ["The carpet is finished"]
+}
