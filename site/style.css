@@ -32,13 +32,51 @@ main {
 
 /* The picture is 153 knots by 218, and is as large as leaves room for the rows' names beside it. */
 .loom {
-  --knot: min((100cqh - 1.5rem) / 218, (100cqw - 12.5rem) / 153);
+  --knot: min((100cqh - 1.5rem) / 218, (100cqw - 13.5rem) / 153);
   position: relative;
   height: calc(var(--knot) * 218);
-  width: calc(var(--knot) * 153 + 11.5rem);
+  width: calc(var(--knot) * 153 + 12.5rem);
 }
 
 .layers, .layers canvas { position: absolute; width: calc(var(--knot) * 153); height: 100% }
+
+/* The rows' buttons cover their bands, which are 15 knots high, and run on past the carpet's edge. */
+.rows {
+  position: absolute;
+  inset: calc(var(--knot) * 19) 0 calc(var(--knot) * 19) calc(var(--knot) * 32);
+  display: flex;
+  flex-direction: column-reverse;
+  margin: 0;
+  padding: 0;
+  list-style: none;
+}
+
+.rows li { height: calc(var(--knot) * 15); margin: 0 }
+
+.rows button {
+  display: grid;
+  grid-template-columns: 1.35rem minmax(0, 1fr);
+  align-content: center;
+  align-items: baseline;
+  gap: 0 0.2rem;
+  width: 100%;
+  height: 100%;
+  min-height: 0;
+  padding: 0 0.3rem 0 calc(var(--knot) * 117 + 0.6rem);
+  font-size: clamp(0.7rem, var(--knot) * 4, 1rem);
+  line-height: 1.15;
+  text-align: start;
+  white-space: normal;
+  color: #dccaa9;
+  background: none;
+  border-radius: 0 5px 5px 0;
+  opacity: 1;
+}
+
+.rows button:enabled:hover { color: #fff6e0; background: rgb(255 232 190 / 0.1) }
+.rows button.current { color: #fff6e0; box-shadow: 0 0 0 1.5px #f0e2c4 }
+.rows button:focus-visible { outline: 3px solid #ecbc54; outline-offset: 0 }
+.rows .age { color: #b09a7c; font-variant-numeric: tabular-nums }
 
 /* The panel */
 

@@ -1,12 +1,13 @@
 import ./loom { Loom }
 import ./session
+import ./views/rows { Rows }
 import ./views/weaving { Weaving }
 import ./views/welcome { Welcome }
 
 view Page() {
   <main class="light">
     <div class="stage">
-      <div class="loom"><Loom bands={session.on_loom} is_instant={false}/></div>
+      <div class="loom"><Loom/><Rows/></div>
     </div>
     <div id="panel" class="panel">
       match session.stage {

@@ -27,6 +27,9 @@ pub type Knots = List<Dye?>
 
 pub fn band_bottom(row: Int) -> Int { border + row * band_height }
 
+// How many rows lie wholly below a line of knots.
+pub fn rows_below(line: Int) -> Int { max(line - border, 0) / band_height }
+
 pub fn place_of_need(at: Int) -> Int { at }
 
 pub fn place_of_gift(at: Int) -> Int { places - 1 - at }

@@ -1,18 +1,23 @@
 // The picture of the loom, as a stack of canvases that are each painted when they need to be.
 import browser
-import ./bands { Band }
 import ./chart { Knots }
 import ./cloth { Cloth }
 import ./paint/frame
 import ./paint/shuttle { Tuft }
+import ./paint/threads
 import ./paint/wool
 import ./scene
+import ./session
+import ./strands { strands }
 
 // One band takes about a second to weave, and the shuttle hurries when there are many.
 const least_lines_a_second = 17.0
 const most_seconds = 3.2
 
 var cloth = Cloth()
+
+// A row's threads only appear once the shuttle has passed it.
+var rows_passed = 0
 var pixels_a_knot = sharp_scale()
 
 // A whole number, so that each knot covers whole pixels.
@@ -53,6 +58,7 @@ fn weave_toward(target: Knots, is_instant: Bool) {
       tied += 1
     }
 
+    @rows_passed = chart.rows_below(lines.get(tied) else chart.height)
     tufts.retain(tuft => now - tuft.loosed_at < shuttle.fall_time)
     paint_motion(lines.get(tied), tufts, now)
     if tied == lines.size and tufts.is_empty() { return }
@@ -86,8 +92,9 @@ fn paint_motion(line: Int?, tufts: [Tuft], now: F64) {
   if line is some(at) { shuttle.paint_shuttle(pen, at, now) }
 }
 
-pub view Loom(bands: [Band], is_instant: Bool) {
-  live target = chart.chart(bands)
+pub view Loom() {
+  live target = chart.chart(session.on_loom)
+  live all_strands = strands(session.first_bands, session.on_loom)
   live width = scene.width * @pixels_a_knot
   live height = scene.height * @pixels_a_knot
 
@@ -103,16 +110,30 @@ pub view Loom(bands: [Band], is_instant: Bool) {
 
     await next_draw()
     is_calm = Window.matches_media("(prefers-reduced-motion: reduce)")
-    await weave_toward(@target, is_instant or is_calm)
+    await weave_toward(@target, is_calm)
+  }
+
+  task paint_threads {
+    restart on @all_strands, @rows_passed, @pixels_a_knot, session.focus, session.selected
+
+    await next_draw()
+    pen = fresh_pen("threads") else return
+    shown = @all_strands.filter(strand => strand.need.row < @rows_passed)
+    if session.selected is some(row) {
+      threads.shade_unrelated(pen, shown, row, session.on_loom.size)
+    }
+
+    threads.paint(pen, shown, session.focus)
   }
 
   <div
     class="layers"
     role="img"
-    aria-label="A carpet on a loom, with {bands.size.with_noun("row", "rows")} woven"
+    aria-label="A carpet on a loom, with {session.on_loom.size.with_noun("row", "rows")} woven"
   >
     <canvas id="frame" width={@width} height={@height}></canvas>
     <canvas id="knots" width={@width} height={@height}></canvas>
+    <canvas id="threads" width={@width} height={@height}></canvas>
     <canvas id="motion" width={@width} height={@height}></canvas>
   </div>
 }

@@ -13,13 +13,27 @@ pub type Stage = welcome | weaving(Life) | finished(Carpet)
 
 pub var stage = Stage.welcome
 
-// The row whose verse is showing.
+// The row that the visitor has picked to look at.
 pub var selected: Size? = none
 
 pub live on_loom: List<Band> = match @stage {
   :welcome => sample.bands
   :weaving(life) => life.bands
   :finished(carpet) => carpet.bands
+}
+
+// The bands that those on the loom are compared with.
+pub live first_bands: List<Band> = if @stage is :finished(carpet) {
+  carpet.first.bands
+} else {
+  @on_loom
+}
+
+// The row that the panel is about, and whose threads are picked out.
+pub live focus: Size? = match @stage {
+  _ if @selected is not none => @selected
+  :weaving(life) => Size.of(life.bands.size - 1)
+  else => none
 }
 
 pub fn begin() { show(Life()) }

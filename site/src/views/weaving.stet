@@ -12,8 +12,7 @@ pub view Weaving(life: Life) {
   row = life.bands.size
   chapter = chapters[row]
 
-  if row > 0 {
-    sung = session.selected else row - 1
+  if session.focus is some(sung) {
     <section class="sung" key={sung} aria-label="Her verse">
       <p class="eyebrow">"At {chapters[sung].age} · {life.bands[sung].choice.title}"</p>
       <Verse band={life.bands[sung]}/>

@@ -52,3 +52,14 @@ test "she can choose the rest herself" {
   tab.click("Let her choose the rest")
   expect tab.texts(css("#heading")) == ["The carpet is finished"]
 }
+
+test "an earlier row can be heard again, without losing the place" {
+  tab = weave(["Follow the goats", "Choose the grey foal"])
+  expect tab.is_disabled(css("#row-2"))
+  tab.click(css("#row-0"))
+  expect tab.texts(css(".verse p"))[0] == "I followed Idris and his goats all day,"
+  tab.click("Join the salt caravan")
+  expect tab.texts(css(".rows .title"))
+    == ["Follow the goats", "Choose the grey foal", "Join the salt caravan"]
+  expect tab.texts(css(".verse p"))[0] == "When Davit’s camels came, I begged to go."
+}
