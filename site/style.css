@@ -78,6 +78,9 @@ main {
 .rows button:focus-visible { outline: 3px solid #ecbc54; outline-offset: 0 }
 .rows .age { color: #b09a7c; font-variant-numeric: tabular-nums }
 
+.rows .note { grid-column: 2; font-size: 0.88em; font-style: italic; color: var(--fate) }
+.rows .title:has(+ .hole) { text-decoration: line-through }
+
 /* The panel */
 
 .panel {
@@ -93,7 +96,12 @@ main {
 
 .panel section { display: grid; gap: 0.65rem }
 .panel :is(h1, h2, h3, p, blockquote) { margin: 0 }
-#heading { outline: none }
+#heading, #detail { outline: none }
+.panel h2:not(.eyebrow) { font-size: 1.5rem; line-height: 1.15; letter-spacing: -0.01em }
+.panel button:not(.plain, .primary, .ghost) { color: var(--ink); background: #e8dabb }
+.panel button:not(.plain, .primary):enabled:hover { background: #dfcda6 }
+.aside { font-size: 0.92rem; color: var(--faded) }
+.aside b { color: var(--kind) }
 
 .eyebrow {
   font-size: 0.75rem;
@@ -174,3 +182,31 @@ h2.eyebrow { color: var(--madder) }
   border-radius: 3px;
   image-rendering: pixelated;
 }
+
+.option.early { grid-template-columns: auto 1fr auto; align-items: center; gap: 0.6rem; padding-block: 0.55rem }
+.option.early svg { color: var(--madder) }
+.option.early small { font-size: 0.88rem; color: var(--faded) }
+
+/* What became of the rows */
+
+.unpicked { --fate: #fff6e0 }
+.held { --fate: #a5c08c }
+.substituted { --fate: #ecbc54 }
+.hole { --fate: #f08a6c }
+.mended { --fate: #9cc6e2 }
+
+.panel .tally { gap: 0.5rem; padding-bottom: 1rem; border-bottom: 1px solid var(--rule) }
+.strip { display: flex; gap: 3px }
+.strip span { flex: 1; font-size: 0.78rem; line-height: 1.7; text-align: center; border-radius: 3px }
+.legend { display: flex; flex-wrap: wrap; gap: 0 0.9rem; margin: 0; padding: 0; list-style: none; font-size: 0.92rem }
+.legend li { margin: 0 }
+.legend li::before { content: ""; display: inline-block; width: 0.7em; height: 0.7em; margin-right: 0.35em; border-radius: 2px }
+.strip span, .legend li::before { background: var(--fate); transition: background 0.6s }
+.strip .hole, .legend .hole::before { color: var(--madder); background: none; outline: 1.5px dashed var(--madder); outline-offset: -1.5px }
+
+.panel .detail { gap: 0.45rem }
+.detail header { display: flex; align-items: center; justify-content: space-between }
+.detail .eyebrow { color: var(--madder) }
+.detail.hole .verse { font-size: 1rem; color: var(--faded); text-decoration: line-through rgb(146 34 36 / 0.45) }
+.detail .lack { color: var(--madder) }
+.detail mark { margin-left: 0.2em; padding: 0.05em 0.25em; color: var(--ink); background: #f3d68e; border-radius: 3px }

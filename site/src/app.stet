@@ -1,11 +1,12 @@
 import ./loom { Loom }
 import ./session
+import ./views/finished { Finished }
 import ./views/rows { Rows }
 import ./views/weaving { Weaving }
 import ./views/welcome { Welcome }
 
 view Page() {
-  <main class="light">
+  <main class="light" on.keydown.escape={if session.selected is not none { session.select(none) }}>
     <div class="stage">
       <div class="loom"><Loom/><Rows/></div>
     </div>
@@ -13,7 +14,7 @@ view Page() {
       match session.stage {
         :welcome => <Welcome/>
         :weaving(life) => <Weaving life={life}/>
-        :finished(_) => <h2 id="heading" tabindex="-1">"The carpet is finished"</h2>
+        :finished(carpet) => <Finished carpet={carpet}/>
       }
     </div>
   </main>

@@ -10,7 +10,7 @@ pub table Fate | label: Str               | is_kept: Bool = false {
   unpicked     | "rewoven"
   held         | "held"                   | true
   substituted  | "held by another thread" | true
-  hole         | "a hole"
+  hole         | "left open"
   mended       | "mended"
 }
 
@@ -55,6 +55,11 @@ pub fn substitutes(first: Band, band: Band) -> List<Substitute> {
 // The things that she has after these bands.
 pub fn belongings(bands: [Band]) -> List<Thing> {
   Thing.all.filter(thing => source(bands, thing) is not none)
+}
+
+// How many threads of later rows lead back to this one.
+pub fn threads_from(bands: [Band], row: Size) -> Int {
+  bands.sum(band => band.threads.count(thread => thread?.from == row))
 }
 
 // Out of all the ways to unpick a row before some row, how many keep it without any mending.

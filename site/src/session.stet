@@ -16,6 +16,9 @@ pub var stage = Stage.welcome
 // The row that the visitor has picked to look at.
 pub var selected: Size? = none
 
+// Whether the last thing done was to put an unpicked row back.
+pub var is_restored = false
+
 pub live on_loom: List<Band> = match @stage {
   :welcome => sample.bands
   :weaving(life) => life.bands
@@ -60,19 +63,45 @@ pub fn let_her_finish() {
   }
 }
 
-pub fn select(row: Size?) { @selected = row }
+pub fn unpick(row: Size, choice: Choice) { rework(carpet => carpet.unpick(row, choice)) }
+
+pub fn restore() {
+  rework(carpet => {
+    carpet.restore()
+    true
+  })
+}
+
+pub fn select(row: Size?) {
+  if @stage is :welcome { open_sample() }
+  @selected = row
+  turn_page(if row is none { "heading" } else { "detail" })
+}
+
+fn rework(change: fn(edit Carpet) -> Bool) {
+  :finished(carpet) = @stage else return
+  var changed = copy carpet
+  if not change(edit changed) { return }
+  enter(:finished(changed))
+  @is_restored = changed.unpicked is none
+}
 
 fn show(life: Life) {
-  @stage = if life.bands.size == row_count { :finished(Carpet(life)) } else { :weaving(life) }
+  enter(if life.bands.size == row_count { :finished(Carpet(life)) } else { :weaving(life) })
+}
+
+fn enter(take next: Stage) {
+  @stage = next
   @selected = none
-  turn_page()
+  @is_restored = false
+  turn_page("heading")
 }
 
 // The control that was pressed has usually gone, so reading starts again from the top of the panel.
-action turn_page() {
+action turn_page(start: Text) {
   restart if running
 
   await next_draw()
-  Window.focus("heading")
+  Window.focus(start)
   Window.scroll("panel", 0, 0)
 }

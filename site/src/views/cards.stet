@@ -2,6 +2,7 @@
 import ../bands { Band, Thread, weave }
 import ../choices { Choice, Need }
 import ../story { chapters }
+import ../telling
 import ../verses { capitalized, listed }
 import ./chips { Chip, Chips }
 
@@ -40,13 +41,9 @@ view Terms(need: Need, thread: Thread?) {
       if it.way.is_spent { <em class="cost">" given up"</em> }
       <small>" ({listed(others, "or")} would also do)"</small>
     } else {
-      <span class="lack">"She lacks {need.label}: {ways_to_meet(need)}."</span>
+      <span class="lack">{telling.lack(need)}</span>
     }
   </span>
-}
-
-pub fn ways_to_meet(need: Need) -> Text {
-  listed(need.ways.map(way => Text(way.thing.label)), "or")
 }
 
 pub view Gifts(choice: Choice) {

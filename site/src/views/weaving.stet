@@ -14,7 +14,9 @@ pub view Weaving(life: Life) {
 
   if session.focus is some(sung) {
     <section class="sung" key={sung} aria-label="Her verse">
-      <p class="eyebrow">"At {chapters[sung].age} · {life.bands[sung].choice.title}"</p>
+      <p id="detail" class="eyebrow" tabindex="-1">
+        "At {chapters[sung].age} · {life.bands[sung].choice.title}"
+      </p>
       <Verse band={life.bands[sung]}/>
     </section>
   }

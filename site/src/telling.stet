@@ -1,0 +1,42 @@
+// The sentences that explain a row, apart from her verses.
+import ./bands { Band, source }
+import ./carpet { Carpet }
+import ./choices { Need }
+import ./fates { Odds, fate, substitutes }
+import ./story { chapters }
+import ./things { Thing }
+import ./verses { capitalized, listed }
+
+pub fn lack(need: Need) -> Text {
+  "She lacks {need.label}: {listed(need.ways.map(way => Text(way.thing.label)), "or")}."
+}
+
+// Explains why she doesn't have a thing that the first life leaned on.
+pub fn loss(earlier: [Band], thing: Thing) -> Text {
+  require source(earlier, thing) is none
+
+  match earlier.find_last_where(band => band.spends(thing)) {
+    some(row) => "She gave up {thing.label} at {chapters[row].age}."
+    none => "{capitalized(thing.label)} hasn’t come into this life."
+  }
+}
+
+// The few words that go under a row's name, if anything has happened to it.
+pub fn note(carpet: Carpet, row: Size) -> Text? {
+  match fate(carpet, row) {
+    :untouched => none
+    :substituted => substitutes(carpet.first.bands[row], carpet.bands[row])
+      .map(swap => "{swap.found.label} for {swap.lost.label}")
+      .join(", ")
+    other => Text(other.label)
+  }
+}
+
+pub fn likelihood(odds: Odds) -> Text {
+  ways = "the {odds.out_of} ways to unpick an earlier row"
+  if odds.kept == odds.out_of {
+    "Unpick any earlier row, and this still happens."
+  } else {
+    "Of {ways}, {odds.kept.with_noun("leaves", "leave")} this standing."
+  }
+}

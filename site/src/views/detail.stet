@@ -1,0 +1,88 @@
+// One row of a finished carpet: its verse, what it leans on, and what could be woven there instead.
+import icons { Icon }
+import ../bands { Band }
+import ../carpet { Carpet, early_rows }
+import ../fates { fate, odds }
+import ../session
+import ../story { chapters }
+import ../telling
+import ../verses { capitalized }
+import ./cards { Cards, Gifts }
+import ./chips { Chip }
+import ./song { Verse }
+
+pub view Detail(carpet: Carpet, row: Size) {
+  band = carpet.bands[row]
+  first = carpet.first.bands[row]
+
+  <section class="detail {fate(carpet, row).name}">
+    <header>
+      <h3 id="detail" class="eyebrow" tabindex="-1">
+        "At {chapters[row].age} · {band.choice.title}"
+      </h3>
+      if session.selected is not none {
+        <button
+          class="ghost small icon"
+          aria-label="Close this row"
+          on.click={session.select(none)}
+        >
+          <Icon name={icons.x}/>
+        </button>
+      }
+    </header>
+    <Verse band={if band.holds() { band } else { first }}/>
+    <div class="terms">
+      for at in 0..band.threads.size {
+        <Leaning earlier={carpet.bands[..row]} band={band} first={first} at={at}/>
+      }
+      if band.holds() { <Gifts choice={band.choice}/> }
+      if band.choice != first.choice {
+        <p class="term">"In the first carpet, this row was “{first.choice.title}”."</p>
+      } else if carpet.unpicked is none and row > 0 {
+        <p class="term odds">{telling.likelihood(odds(carpet.first)[row])}</p>
+      }
+    </div>
+  </section>
+  <Alternatives carpet={carpet} row={row}/>
+}
+
+// What meets one of a band's needs, and what that stands in for.
+view Leaning(earlier: [Band], band: Band, first: Band, at: Size) {
+  need = band.choice.needs[at]
+  before = if band.choice == first.choice { first.threads[at]?.way.thing } else { none }
+
+  <p class="term leaning">
+    if band.threads[at] is some(thread) {
+      "{capitalized(need.label)}: "
+      <Chip thing={thread.way.thing}/>
+      if before is some(lost) and lost != thread.way.thing {
+        <mark>" in place of {lost.label}"</mark>
+      }
+      ", from when she was {chapters[thread.from].age}"
+      if thread.way.is_spent { ", " <em class="cost">"given up"</em> }
+    } else {
+      <span class="lack">
+        if before is some(lost) { "{telling.loss(earlier, lost)} " }
+        {telling.lack(need)}
+      </span>
+    }
+  </p>
+}
+
+view Alternatives(carpet: Carpet, row: Size) {
+  <section>
+    if carpet.can_unpick(row) {
+      <h3 class="eyebrow">"Unpick it, and choose again"</h3>
+      <p>{chapters[row].prompt}</p>
+      <Cards
+        earlier={carpet.bands[..row]}
+        leave_out={carpet.bands[row].choice}
+        on.pick={session.unpick(row, value)}
+      />
+    } else if row >= early_rows {
+      <p class="aside">"Only the rows up to age {chapters[early_rows - 1].age} can be unpicked."</p>
+    } else {
+      <p class="aside">"One row at a time. To unpick this one, put the first choice back."</p>
+    }
+  </section>
+}

@@ -1,0 +1,92 @@
+// The panel once the carpet is finished, whether or not a row has been unpicked.
+import icons { Icon }
+import ../carpet { Carpet, early_rows }
+import ../chart
+import ../fates { Fate, fates, threads_from }
+import ../session
+import ../story { chapters }
+import ./cards { is_first_click }
+import ./detail { Detail }
+import ./song { Verse }
+
+pub view Finished(carpet: Carpet) {
+  if carpet.unpicked is some(row) { <Tally carpet={carpet} unpicked={row}/> }
+  if session.focus is some(row) {
+    <Detail key={row} carpet={carpet} row={row}/>
+  } else if carpet.unpicked is none {
+    <Invitation carpet={carpet}/>
+  }
+}
+
+view Invitation(carpet: Carpet) {
+  <section class="sung">
+    if session.is_restored {
+      <h2 id="heading" tabindex="-1">"The first carpet is back"</h2>
+      <Knots carpet={carpet}/>
+    } else {
+      <h2 id="heading" tabindex="-1">"The carpet is finished"</h2>
+      if carpet.bands.last() is some(band) { <Verse band={band}/> }
+    }
+  </section>
+  <section>
+    <h3 class="eyebrow">"Now unpick one early row"</h3>
+    <div class="cards">
+      for row, band in carpet.bands[..early_rows] key row {
+        <button
+          class="plain option early"
+          aria-label="Unpick {band.choice.title}"
+          on.click={if is_first_click(event) { session.select(row) }}
+        >
+          <Icon name={icons.scissors}/>
+          <span><strong>{band.choice.title}</strong><small>" at {chapters[row].age}"</small></span>
+          <small class="threads">
+            {threads_from(carpet.bands, row).with_noun("thread", "threads")}
+          </small>
+        </button>
+      }
+    </div>
+    <p class="aside">
+      "Or press any band to follow its threads, to " <b class="person">"people"</b> ", "
+      <b class="skill">"skills"</b> " and " <b class="possession">"possessions"</b> "."
+    </p>
+  </section>
+}
+
+view Tally(carpet: Carpet, unpicked: Size) {
+  later = fates(carpet)[unpicked + 1..]
+
+  <section class="tally">
+    <p class="eyebrow">
+      "At {chapters[unpicked].age}, she chose instead: {carpet.bands[unpicked].choice.title}"
+    </p>
+    <h2 id="heading" tabindex="-1">
+      "{later.count(it => it.is_kept)} of the {later.size} later rows would have happened anyway"
+    </h2>
+    <div class="strip" aria-hidden="true">
+      for at, it in later key at {
+        <span class={it.name}>"{chapters[unpicked + 1 + at].age}"</span>
+      }
+    </div>
+    <ul class="legend">
+      for kind in Fate.all {
+        count = later.count(it => it == kind)
+        if count > 0 { <li class={kind.name}>"{count} {kind.label}"</li> }
+      }
+    </ul>
+    <Knots carpet={carpet}/>
+    <div class="row">
+      <button class="small" on.click={if is_first_click(event) { session.restore() }}>
+        <Icon name={icons.undo_2}/>"Put the first choice back"
+      </button>
+    </div>
+  </section>
+}
+
+// This is counted even after a restoring, so that the page never just takes the rule's word for it.
+view Knots(carpet: Carpet) {
+  changed = chart.count_changed(chart.chart(carpet.first.bands), chart.chart(carpet.bands))
+
+  <p class="term knots">
+    "{changed.with_commas()} of its {(chart.width * chart.height).with_commas()} knots differ from the first weaving."
+  </p>
+}

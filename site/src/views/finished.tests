@@ -1,0 +1,83 @@
+import test_tabs { BrowserTab, css, open_tab }
+
+with test_tabs
+
+// The sample's early rows are Nana's loom, the foal, the dyer, the city, the sheep and the
+// workshop.
+fn unpick(first: Str, instead: Str) -> BrowserTab {
+  tab = open_tab("/")
+  tab.click("Unpick this carpet")
+  tab.click("Unpick {first}")
+  tab.click(instead)
+  tab
+}
+
+test "a finished carpet offers its six early rows, with the threads that lead back to each" {
+  tab = open_tab("/")
+  tab.click("Unpick this carpet")
+  expect tab.texts(css(".threads"))
+    == ["3 threads", "2 threads", "2 threads", "1 thread", "3 threads", "2 threads"]
+}
+
+test "substitutes keep the later rows, and are named beside them and in the verse" {
+  tab = unpick("Sit at Nana’s loom", "Listen at the school")
+  expect tab.texts(css("#heading")) == ["11 of the 11 later rows would have happened anyway"]
+  expect tab.texts(css(".legend li")) == ["8 held", "3 held by another thread"]
+  expect tab.texts(css(".note.substituted"))
+    == ["reading for fine knotting", "dye craft for fine knotting", "Anush for Nana"]
+  tab.click(css("#row-6"))
+  expect tab.texts(css(".verse p"))[1] == "Anush laid colors out along the floor,"
+  expect tab.texts(css(".leaning")) == [
+    "A design: Anush in place of Nana, from when she was 15",
+    "Good hands: Emin, from when she was 29",
+  ]
+}
+
+test "a row with no substitute is a hole, and says what it lacks" {
+  tab = unpick("Run away to the city", "Marry the beekeeper")
+  expect tab.texts(css("#heading")) == ["7 of the 8 later rows would have happened anyway"]
+  expect tab.texts(css(".legend li")) == ["4 held", "3 held by another thread", "1 left open"]
+  tab.click(css("#row-5"))
+  expect tab.texts(css(".leaning")) == [
+    "The silver hasn’t come into this life. She lacks a start: the loom, the silver or the bracelet.",
+    "A craft: fine knotting, from when she was 7",
+  ]
+}
+
+test "only an early row can be unpicked, and only one at a time" {
+  tab = open_tab("/")
+  tab.click(css("#row-6"))
+  expect tab.is_visible("Only the rows up to age 29 can be unpicked.")
+  expect tab.count(css(".option")) == 0
+  tab.click(css("#row-5"))
+  tab.click("Walk with the pilgrims")
+  tab.click(css("#row-0"))
+  expect tab.is_visible("One row at a time. To unpick this one, put the first choice back.")
+  expect tab.count(css(".option")) == 0
+}
+
+test "the first choice can be put back by its button, or by choosing it again" {
+  by_button = each(true, false)
+  tab = unpick("Choose the grey foal", "Ask for the cracked lute")
+  if by_button {
+    tab.click("Put the first choice back")
+  } else {
+    tab.click(css("#row-1"))
+    tab.click("Choose the grey foal")
+  }
+
+  expect tab.texts(css("#heading")) == ["The first carpet is back"]
+  expect tab.texts(css(".knots")) == ["0 of its 23,166 knots differ from the first weaving."]
+  expect tab.count(css(".note")) == 0
+}
+
+test "a row says how often it would happen anyway, and Escape closes it" {
+  tab = open_tab("/")
+  tab.click(css("#row-2"))
+  expect tab.texts(css(".odds"))
+    == ["Of the 4 ways to unpick an earlier row, 3 leave this standing."]
+  tab.click(css("#row-8"))
+  expect tab.texts(css(".odds")) == ["Unpick any earlier row, and this still happens."]
+  tab.press("escape")
+  expect tab.texts(css("#heading")) == ["The carpet is finished"]
+}
