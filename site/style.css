@@ -200,9 +200,13 @@ h2.eyebrow { color: var(--madder) }
 .strip span { flex: 1; font-size: 0.78rem; line-height: 1.7; text-align: center; border-radius: 3px }
 .legend { display: flex; flex-wrap: wrap; gap: 0 0.9rem; margin: 0; padding: 0; list-style: none; font-size: 0.92rem }
 .legend li { margin: 0 }
-.legend li::before { content: ""; display: inline-block; width: 0.7em; height: 0.7em; margin-right: 0.35em; border-radius: 2px }
-.strip span, .legend li::before { background: var(--fate); transition: background 0.6s }
+.legend li::before, .changes li::before { content: ""; display: inline-block; width: 0.7em; height: 0.7em; margin-right: 0.35em; border-radius: 2px }
+.strip span, .legend li::before, .changes li::before { background: var(--fate); transition: background 0.6s }
 .strip .hole, .legend .hole::before { color: var(--madder); background: none; outline: 1.5px dashed var(--madder); outline-offset: -1.5px }
+
+.changes { margin: 0; padding: 0; list-style: none; font-size: 0.95rem }
+.changes:empty { display: none }
+.changes li { margin: 0.15rem 0 }
 
 .panel .detail { gap: 0.45rem }
 .detail header { display: flex; align-items: center; justify-content: space-between }

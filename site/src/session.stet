@@ -32,11 +32,13 @@ pub live first_bands: List<Band> = if @stage is :finished(carpet) {
   @on_loom
 }
 
-// The row that the panel is about, and whose threads are picked out.
+// The row that the panel is about, and whose threads are picked out. Unless the visitor picks
+// one, it's the row just woven, or the lowest hole, since mending that may bring back the others.
 pub live focus: Size? = match @stage {
   _ if @selected is not none => @selected
   :weaving(life) => Size.of(life.bands.size - 1)
-  else => none
+  :finished(carpet) => carpet.bands.find_where(band => not band.holds())
+  :welcome => none
 }
 
 pub fn begin() { show(Life()) }
@@ -64,6 +66,8 @@ pub fn let_her_finish() {
 }
 
 pub fn unpick(row: Size, choice: Choice) { rework(carpet => carpet.unpick(row, choice)) }
+
+pub fn mend(row: Size, choice: Choice) { rework(carpet => carpet.mend(row, choice)) }
 
 pub fn restore() {
   rework(carpet => {

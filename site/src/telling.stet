@@ -2,7 +2,7 @@
 import ./bands { Band, source }
 import ./carpet { Carpet }
 import ./choices { Need }
-import ./fates { Odds, fate, substitutes }
+import ./fates { Odds, fate, fates, substitutes }
 import ./story { chapters }
 import ./things { Thing }
 import ./verses { capitalized, listed }
@@ -38,5 +38,28 @@ pub fn likelihood(odds: Odds) -> Text {
     "Unpick any earlier row, and this still happens."
   } else {
     "Of {ways}, {odds.kept.with_noun("leaves", "leave")} this standing."
+  }
+}
+
+// What she makes of the second life, by how much of it had to be mended.
+pub fn last_words(carpet: Carpet) -> List<Text> {
+  all = fates(carpet)
+  match all.count(it => it == :mended) {
+    0 if not all.has(:substituted) => [
+      "I lay awake some nights about that day,",
+      "And nothing hung upon it, either way.",
+    ]
+    0 => [
+      "I thought my whole life hung upon that thread.",
+      "It seems that something else would hold instead.",
+    ]
+    1..=3 => [
+      "A darn or two, some color that is new,",
+      "And still the same old woman showing through.",
+    ]
+    else => [
+      "I hardly know her, with her other ways,",
+      "But I would sit and hear her sing her days.",
+    ]
   }
 }

@@ -79,6 +79,16 @@ view Alternatives(carpet: Carpet, row: Size) {
         leave_out={carpet.bands[row].choice}
         on.pick={session.unpick(row, value)}
       />
+    } else if carpet.can_mend(row) {
+      <h3 class="eyebrow">
+        if carpet.bands[row].holds() { "Mend it another way" } else { "Mend the hole" }
+      </h3>
+      <p>{chapters[row].prompt}</p>
+      <Cards
+        earlier={carpet.bands[..row]}
+        leave_out={carpet.bands[row].choice}
+        on.pick={session.mend(row, value)}
+      />
     } else if row >= early_rows {
       <p class="aside">"Only the rows up to age {chapters[early_rows - 1].age} can be unpicked."</p>
     } else {

@@ -7,6 +7,7 @@ import ../session
 import ../story { chapters }
 import ./cards { is_first_click }
 import ./detail { Detail }
+import ./reckoning { Reckoning }
 import ./song { Verse }
 
 pub view Finished(carpet: Carpet) {
@@ -15,6 +16,8 @@ pub view Finished(carpet: Carpet) {
     <Detail key={row} carpet={carpet} row={row}/>
   } else if carpet.unpicked is none {
     <Invitation carpet={carpet}/>
+  } else {
+    <Reckoning carpet={carpet}/>
   }
 }
 

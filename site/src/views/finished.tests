@@ -81,3 +81,38 @@ test "a row says how often it would happen anyway, and Escape closes it" {
   tab.press("escape")
   expect tab.texts(css("#heading")) == ["The carpet is finished"]
 }
+
+test "mending the last hole makes the carpet whole, and compares the two lives" {
+  tab = unpick("Run away to the city", "Marry the beekeeper")
+  expect tab.texts(css("#detail")) == ["At 29 · Open a workshop"]
+  expect not tab.is_visible("The carpet is whole")
+  tab.click("Take in the baby")
+  expect tab.is_visible("The carpet is whole")
+  expect tab.texts(css(".changes li")) == [
+    "At 24, Aram stood in for the mare.",
+    "At 29, “Open a workshop” became “Take in the baby”.",
+    "At 35, fine knotting stood in for Emin.",
+    "At 66, Sona stood in for Emin.",
+  ]
+  expect tab.texts(css(".belongings"))[..2]
+    == ["Only in this life: AramSona", "Only in the first: Eminthe mare"]
+  expect tab.texts(css(".verse p"))[0] == "A darn or two, some color that is new,"
+}
+
+test "a mend can be changed, and the rows above it follow" {
+  tab = unpick("Run away to the city", "Marry the beekeeper")
+  tab.click("Take in the baby")
+  tab.click(css("#row-5"))
+  expect tab.is_disabled("Open a workshop")
+  tab.click("Walk with the pilgrims")
+  expect tab.texts(css("#row-10 .note")) == ["Aram for Emin"]
+}
+
+test "mending the lowest hole brings back later rows by itself" {
+  tab = unpick("Sit at Nana’s loom", "Follow the goats")
+  expect tab.texts(css("#heading")) == ["6 of the 11 later rows would have happened anyway"]
+  expect tab.count(css(".note.hole")) == 5
+  tab.click("Join the salt caravan")
+  expect tab.texts(css("#row-3 .note")) == ["haggling for dye craft"]
+  expect tab.texts(css("#heading")) == ["7 of the 11 later rows would have happened anyway"]
+}
