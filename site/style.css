@@ -96,10 +96,11 @@ main {
 
 .panel section { display: grid; gap: 0.65rem }
 .panel :is(h1, h2, h3, p, blockquote) { margin: 0 }
-#heading, #detail { outline: none }
+#heading, #detail, #sung { outline: none }
 .panel h2:not(.eyebrow) { font-size: 1.5rem; line-height: 1.15; letter-spacing: -0.01em }
 .panel button:not(.plain, .primary, .ghost) { color: var(--ink); background: #e8dabb }
 .panel button:not(.plain, .primary):enabled:hover { background: #dfcda6 }
+.panel button.small[aria-pressed=true]:is(:enabled, :enabled:hover) { color: var(--paper); background: var(--ink) }
 .aside { font-size: 0.92rem; color: var(--faded) }
 .aside b { color: var(--kind) }
 

@@ -10,7 +10,7 @@ pub table Fate | label: Str               | is_kept: Bool = false {
   unpicked     | "rewoven"
   held         | "held"                   | true
   substituted  | "held by another thread" | true
-  hole         | "left open"
+  hole         | "a hole"
   mended       | "mended"
 }
 

@@ -98,6 +98,8 @@ pub view Loom() {
   live width = scene.width * @pixels_a_knot
   live height = scene.height * @pixels_a_knot
 
+  var was_comparing = false
+
   task paint_frame {
     restart on @pixels_a_knot
 
@@ -110,7 +112,11 @@ pub view Loom() {
 
     await next_draw()
     is_calm = Window.matches_media("(prefers-reduced-motion: reduce)")
-    await weave_toward(@target, is_calm)
+
+    // Flicking between the two carpets only shows their differences if it's done at once.
+    is_flick = session.is_comparing or @was_comparing
+    @was_comparing = session.is_comparing
+    await weave_toward(@target, is_calm or is_flick)
   }
 
   task paint_threads {
@@ -123,7 +129,7 @@ pub view Loom() {
       threads.shade_unrelated(pen, shown, row, session.on_loom.size)
     }
 
-    threads.paint(pen, shown, session.focus)
+    threads.paint(pen, shown, session.focus, dims_others: session.selected is not none)
   }
 
   <div

@@ -16,13 +16,16 @@ pub var stage = Stage.welcome
 // The row that the visitor has picked to look at.
 pub var selected: Size? = none
 
-// Whether the last thing done was to put an unpicked row back.
-pub var is_restored = false
+// The row that was last unpicked, mended or put back, if that was the last thing done.
+pub var reworked: Size? = none
+
+// Whether the first carpet is on the loom for a moment, in place of the rewoven one.
+pub var is_comparing = false
 
 pub live on_loom: List<Band> = match @stage {
   :welcome => sample.bands
   :weaving(life) => life.bands
-  :finished(carpet) => carpet.bands
+  :finished(carpet) => if @is_comparing { carpet.first.bands } else { carpet.bands }
 }
 
 // The bands that those on the loom are compared with.
@@ -35,6 +38,7 @@ pub live first_bands: List<Band> = if @stage is :finished(carpet) {
 // The row that the panel is about, and whose threads are picked out. Unless the visitor picks
 // one, it's the row just woven, or the lowest hole, since mending that may bring back the others.
 pub live focus: Size? = match @stage {
+  _ if @is_comparing => none
   _ if @selected is not none => @selected
   :weaving(life) => Size.of(life.bands.size - 1)
   :finished(carpet) => carpet.bands.find_where(band => not band.holds())
@@ -65,29 +69,36 @@ pub fn let_her_finish() {
   }
 }
 
-pub fn unpick(row: Size, choice: Choice) { rework(carpet => carpet.unpick(row, choice)) }
+pub fn unpick(row: Size, choice: Choice) { rework(row, carpet => carpet.unpick(row, choice)) }
 
-pub fn mend(row: Size, choice: Choice) { rework(carpet => carpet.mend(row, choice)) }
+pub fn mend(row: Size, choice: Choice) { rework(row, carpet => carpet.mend(row, choice)) }
 
 pub fn restore() {
-  rework(carpet => {
+  :finished(Carpet { unpicked: some(row), .. }) = @stage else return
+  rework(row, carpet => {
     carpet.restore()
     true
   })
 }
 
+pub fn compare() {
+  @is_comparing = not @is_comparing
+  @selected = none
+}
+
 pub fn select(row: Size?) {
   if @stage is :welcome { open_sample() }
   @selected = row
-  turn_page(if row is none { "heading" } else { "detail" })
+  @is_comparing = false
+  turn_page()
 }
 
-fn rework(change: fn(edit Carpet) -> Bool) {
+fn rework(row: Size, change: fn(edit Carpet) -> Bool) {
   :finished(carpet) = @stage else return
   var changed = copy carpet
   if not change(edit changed) { return }
   enter(:finished(changed))
-  @is_restored = changed.unpicked is none
+  @reworked = row
 }
 
 fn show(life: Life) {
@@ -97,15 +108,16 @@ fn show(life: Life) {
 fn enter(take next: Stage) {
   @stage = next
   @selected = none
-  @is_restored = false
-  turn_page("heading")
+  @reworked = none
+  @is_comparing = false
+  turn_page()
 }
 
 // The control that was pressed has usually gone, so reading starts again from the top of the panel.
-action turn_page(start: Text) {
+action turn_page() {
   restart if running
 
   await next_draw()
-  Window.focus(start)
+  Window.focus_match(if @selected is none { "#panel [tabindex]" } else { "#detail, #sung" }, 0)
   Window.scroll("panel", 0, 0)
 }

@@ -2,10 +2,10 @@
 import ./bands { Band, source }
 import ./carpet { Carpet }
 import ./choices { Need }
-import ./fates { Odds, fate, fates, substitutes }
+import ./fates { Fate, Odds, fate, fates, substitutes }
 import ./story { chapters }
 import ./things { Thing }
-import ./verses { capitalized, listed }
+import ./verses { listed }
 
 pub fn lack(need: Need) -> Text {
   "She lacks {need.label}: {listed(need.ways.map(way => Text(way.thing.label)), "or")}."
@@ -17,7 +17,7 @@ pub fn loss(earlier: [Band], thing: Thing) -> Text {
 
   match earlier.find_last_where(band => band.spends(thing)) {
     some(row) => "She gave up {thing.label} at {chapters[row].age}."
-    none => "{capitalized(thing.label)} hasn’t come into this life."
+    none => "She has come this far without {thing.label}."
   }
 }
 
@@ -30,6 +30,10 @@ pub fn note(carpet: Carpet, row: Size) -> Text? {
       .join(", ")
     other => Text(other.label)
   }
+}
+
+pub fn counted(kind: Fate, count: Int) -> Text {
+  if kind == :hole { count.with_noun("hole", "holes") } else { "{count} {kind.label}" }
 }
 
 pub fn likelihood(odds: Odds) -> Text {

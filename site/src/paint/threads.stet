@@ -15,10 +15,10 @@ table color(kind: Kind) -> Str {
   :possession => "#86bfe0"
 }
 
-pub fn paint(pen: CanvasRenderingContext2D, strands: [Strand], focus: Int?) {
+pub fn paint(pen: CanvasRenderingContext2D, strands: [Strand], focus: Int?, dims_others: Bool) {
   picked = strands.filter(strand => focus is some(row) and strand.touches(row))
   pen.line_cap = :round
-  pen.global_alpha = if picked.is_empty() { 0.9 } else { 0.35 }
+  pen.global_alpha = if dims_others { 0.3 } else { 0.85 }
   for strand in strands { paint_strand(pen, strand, 0.5) }
 
   pen.global_alpha = 1

@@ -18,7 +18,7 @@ pub view Detail(carpet: Carpet, row: Size) {
   <section class="detail {fate(carpet, row).name}">
     <header>
       <h3 id="detail" class="eyebrow" tabindex="-1">
-        "At {chapters[row].age} · {band.choice.title}"
+        "At {chapters[row].age} · {if band.holds() { "" } else { "A hole: " }}{band.choice.title}"
       </h3>
       if session.selected is not none {
         <button
@@ -30,7 +30,9 @@ pub view Detail(carpet: Carpet, row: Size) {
         </button>
       }
     </header>
-    <Verse band={if band.holds() { band } else { first }}/>
+    if session.selected == row {
+      <Verse band={if band.holds() { band } else { first }}/>
+    }
     <div class="terms">
       for at in 0..band.threads.size {
         <Leaning earlier={carpet.bands[..row]} band={band} first={first} at={at}/>

@@ -5,14 +5,24 @@ import ../chart
 import ../fates { Fate, fates, threads_from }
 import ../session
 import ../story { chapters }
+import ../telling { counted }
 import ./cards { is_first_click }
 import ./detail { Detail }
 import ./reckoning { Reckoning }
-import ./song { Verse }
+import ./song { Sung, Verse }
 
 pub view Finished(carpet: Carpet) {
-  if carpet.unpicked is some(row) { <Tally carpet={carpet} unpicked={row}/> }
-  if session.focus is some(row) {
+  if carpet.unpicked is some(row) {
+    sung = session.reworked else row
+    if session.selected is none {
+      <Sung key={carpet.bands[sung].choice.title} row={sung} band={carpet.bands[sung]}/>
+    }
+    <Tally carpet={carpet} unpicked={row}/>
+  }
+
+  if session.is_comparing {
+    <p class="aside">"The loom is showing the first carpet. Press again for the rewoven one."</p>
+  } else if session.focus is some(row) {
     <Detail key={row} carpet={carpet} row={row}/>
   } else if carpet.unpicked is none {
     <Invitation carpet={carpet}/>
@@ -23,7 +33,7 @@ pub view Finished(carpet: Carpet) {
 
 view Invitation(carpet: Carpet) {
   <section class="sung">
-    if session.is_restored {
+    if session.reworked is not none {
       <h2 id="heading" tabindex="-1">"The first carpet is back"</h2>
       <Knots carpet={carpet}/>
     } else {
@@ -59,9 +69,6 @@ view Tally(carpet: Carpet, unpicked: Size) {
   later = fates(carpet)[unpicked + 1..]
 
   <section class="tally">
-    <p class="eyebrow">
-      "At {chapters[unpicked].age}, she chose instead: {carpet.bands[unpicked].choice.title}"
-    </p>
     <h2 id="heading" tabindex="-1">
       "{later.count(it => it.is_kept)} of the {later.size} later rows would have happened anyway"
     </h2>
@@ -73,11 +80,14 @@ view Tally(carpet: Carpet, unpicked: Size) {
     <ul class="legend">
       for kind in Fate.all {
         count = later.count(it => it == kind)
-        if count > 0 { <li class={kind.name}>"{count} {kind.label}"</li> }
+        if count > 0 { <li class={kind.name}>{counted(kind, count)}</li> }
       }
     </ul>
     <Knots carpet={carpet}/>
     <div class="row">
+      <button class="small" aria-pressed={session.is_comparing} on.click={session.compare()}>
+        <Icon name={icons.eye}/>"See the first carpet"
+      </button>
       <button class="small" on.click={if is_first_click(event) { session.restore() }}>
         <Icon name={icons.undo_2}/>"Put the first choice back"
       </button>

@@ -36,10 +36,10 @@ test "substitutes keep the later rows, and are named beside them and in the vers
 test "a row with no substitute is a hole, and says what it lacks" {
   tab = unpick("Run away to the city", "Marry the beekeeper")
   expect tab.texts(css("#heading")) == ["7 of the 8 later rows would have happened anyway"]
-  expect tab.texts(css(".legend li")) == ["4 held", "3 held by another thread", "1 left open"]
+  expect tab.texts(css(".legend li")) == ["4 held", "3 held by another thread", "1 hole"]
   tab.click(css("#row-5"))
   expect tab.texts(css(".leaning")) == [
-    "The silver hasn’t come into this life. She lacks a start: the loom, the silver or the bracelet.",
+    "She has come this far without the silver. She lacks a start: the loom, the silver or the bracelet.",
     "A craft: fine knotting, from when she was 7",
   ]
 }
@@ -84,7 +84,7 @@ test "a row says how often it would happen anyway, and Escape closes it" {
 
 test "mending the last hole makes the carpet whole, and compares the two lives" {
   tab = unpick("Run away to the city", "Marry the beekeeper")
-  expect tab.texts(css("#detail")) == ["At 29 · Open a workshop"]
+  expect tab.texts(css("#detail")) == ["At 29 · A hole: Open a workshop"]
   expect not tab.is_visible("The carpet is whole")
   tab.click("Take in the baby")
   expect tab.is_visible("The carpet is whole")
@@ -96,7 +96,8 @@ test "mending the last hole makes the carpet whole, and compares the two lives" 
   ]
   expect tab.texts(css(".belongings"))[..2]
     == ["Only in this life: AramSona", "Only in the first: Eminthe mare"]
-  expect tab.texts(css(".verse p"))[0] == "A darn or two, some color that is new,"
+  expect tab.texts(css(".verse p:first-child"))
+    == ["I picked her up, and could not put her down.", "A darn or two, some color that is new,"]
 }
 
 test "a mend can be changed, and the rows above it follow" {
@@ -115,4 +116,18 @@ test "mending the lowest hole brings back later rows by itself" {
   tab.click("Join the salt caravan")
   expect tab.texts(css("#row-3 .note")) == ["haggling for dye craft"]
   expect tab.texts(css("#heading")) == ["7 of the 11 later rows would have happened anyway"]
+}
+
+test "the first carpet can be looked at, without losing the rewoven one" {
+  tab = unpick("Run away to the city", "Marry the beekeeper")
+  tab.click("See the first carpet")
+  expect tab.texts(css("#row-3 .title")) == ["Run away to the city"]
+  expect tab.count(css(".note")) == 0 and not tab.is_visible("The carpet is whole")
+  tab.click("See the first carpet")
+  expect tab.texts(css("#row-3 .title")) == ["Marry the beekeeper"]
+
+  // Picking a row comes back to the rewoven carpet, since that's the one that the panel is about.
+  tab.click("See the first carpet")
+  tab.click(css("#row-5"))
+  expect tab.texts(css("#row-5 .note")) == ["a hole"]
 }

@@ -19,7 +19,9 @@ pub view Rows() {
         >
           <span class="age">"{chapter.age} "</span>
           if band is some(it) { <span class="title">{it.choice.title}</span> }
-          if session.stage is :finished(carpet) and note(carpet, row) is some(words) {
+          if not session.is_comparing
+              and session.stage is :finished(carpet)
+              and note(carpet, row) is some(words) {
             <small class="note {fate(carpet, row).name}">" {words}"</small>
           }
         </button>

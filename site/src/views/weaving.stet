@@ -6,21 +6,13 @@ import ../session
 import ../story { chapters, row_count }
 import ./cards { Cards, is_first_click }
 import ./chips { Chips }
-import ./song { Verse }
+import ./song { Sung }
 
 pub view Weaving(life: Life) {
   row = life.bands.size
   chapter = chapters[row]
 
-  if session.focus is some(sung) {
-    <section class="sung" key={sung} aria-label="Her verse">
-      <p id="detail" class="eyebrow" tabindex="-1">
-        "At {chapters[sung].age} · {life.bands[sung].choice.title}"
-      </p>
-      <Verse band={life.bands[sung]}/>
-    </section>
-  }
-
+  if session.focus is some(sung) { <Sung key={sung} row={sung} band={life.bands[sung]}/> }
   <section>
     <h2 id="heading" class="eyebrow" tabindex="-1">
       "Row {row + 1} of {row_count} · Age {chapter.age}"

@@ -18,7 +18,7 @@ test "each choice is sung, and leads to the next age" {
     "And so I learned to buy when salt is low.",
   ]
   expect tab.texts(css("#heading")) == ["Row 4 of 12 · Age 19"]
-  expect tab.is_focused(css("#heading"))
+  expect tab.is_focused(css("#sung"))
 }
 
 test "a choice that she can't make is closed, and says what's lacking" {

@@ -1,0 +1,23 @@
+import ./samples { spelled }
+
+test "a loss is put down to a sale if there was one" {
+  bands = spelled("aaaaaaaaaaaa", "aaaaaaaaaaaa").bands
+  expect loss(bands[..5], :mare) == "She gave up the mare at 19."
+  expect loss(bands[..5], :lute) == "She has come this far without the lute."
+}
+
+test "her last words follow how much had to change" {
+  for (first, now, opening) in [
+    ("cccccccccccc", "accccccccccc", "I lay awake"),
+    ("aaaaaaaaaaaa", "caaaaaaaaaaa", "I thought my whole life"),
+    ("aaaaaaaaaaaa", "bababacaaaaa", "A darn or two"),
+    ("aaabbbaacbac", "baccbccacbcc", "I hardly know her"),
+  ] {
+    expect last_words(spelled(first, now))[0].starts_with(opening)
+  }
+}
+
+expect counted(:hole, 2) == "2 holes"
+
+expect likelihood(Odds { kept: 1, out_of: 4 })
+  == "Of the 4 ways to unpick an earlier row, 1 leaves this standing."
