@@ -1,9 +1,12 @@
+import site
 import ./loom { Loom }
 import ./session
 import ./views/finished { Finished }
 import ./views/rows { Rows }
 import ./views/weaving { Weaving }
 import ./views/welcome { Welcome }
+
+const config = site.Config { base: "./" }
 
 view Page() {
   <main class="light" on.keydown.escape={if session.selected is not none { session.select(none) }}>

@@ -1,17 +1,21 @@
 // What the visitor has done so far. Every change to a life or a carpet goes through its rules.
+import router
 import ./bands { Band, can_weave }
 import ./carpet { Carpet }
 import ./choices { Choice }
 import ./codes
 import ./life { Life }
-import ./story { chapters, row_count }
+import ./stages { Stage }
+import ./story { chapters }
 
 // The carpet that's on the loom when the page opens.
 pub const sample = codes.read_life("aaabbbaacbac") else panic("the sample breaks the rules")
 
-pub type Stage = welcome | weaving(Life) | finished(Carpet)
+// The address keeps the carpet through a reload, and lets it be shared.
+live addressed = Stage.read(router.query("life"), router.query("then"))
+pub live is_link_broken = @addressed is none
 
-pub var stage = Stage.welcome
+pub var stage: Stage = @addressed else :welcome
 
 // The row that the visitor has picked to look at.
 pub var selected: Size? = none
@@ -45,21 +49,29 @@ pub live focus: Size? = match @stage {
   :welcome => none
 }
 
-pub fn begin() { show(Life()) }
+// This hears Back and Forward.
+task follow_address {
+  restart on @addressed
 
-pub fn open_sample() { show(sample) }
+  next = @addressed else :welcome
+  if next != @stage { enter(next) }
+}
+
+pub fn begin() { start(Life()) }
+
+pub fn open_sample() { start(sample) }
 
 pub fn choose(choice: Choice) {
   :weaving(life) = @stage else return
   var longer = copy life
-  if longer.add(choice) { show(longer) }
+  if longer.add(choice) { go_on(Stage.of_life(longer)) }
 }
 
 pub fn take_back() {
   :weaving(life) = @stage else return
   var shorter = copy life
   shorter.take_back()
-  show(shorter)
+  go_on(:weaving(shorter))
 }
 
 pub fn let_her_finish() {
@@ -97,12 +109,19 @@ fn rework(row: Size, change: fn(edit Carpet) -> Bool) {
   :finished(carpet) = @stage else return
   var changed = copy carpet
   if not change(edit changed) { return }
-  enter(:finished(changed))
+  go_on(:finished(changed))
   @reworked = row
 }
 
-fn show(life: Life) {
-  enter(if life.bands.size == row_count { :finished(Carpet(life)) } else { :weaving(life) })
+// A new life gets its own place in the history, so Back returns to the carpet before it.
+fn start(life: Life) {
+  enter(Stage.of_life(life))
+  router.push(@stage.address())
+}
+
+fn go_on(take next: Stage) {
+  enter(next)
+  router.replace(@stage.address())
 }
 
 fn enter(take next: Stage) {

@@ -3,6 +3,11 @@ import ../session
 pub view Welcome() {
   <section class="welcome">
     <h1 id="heading" tabindex="-1">"Unpick One Row"</h1>
+    if session.is_link_broken {
+      <p class="alert warning" role="alert">
+        "That link doesn’t spell a carpet that she could weave, so here is another."
+      </p>
+    }
     <blockquote class="verse">
       <p>"Sit, and I’ll sing you eighty years in wool."</p>
       <p>"Then find the thread it all hangs by, and pull."</p>
