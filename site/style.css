@@ -83,15 +83,22 @@ main {
 
 /* The panel */
 
+.paper {
+  display: grid;
+  grid-template-rows: minmax(0, 1fr) auto;
+  grid-template-columns: minmax(0, 1fr);
+  min-height: 0;
+  color: var(--ink);
+  background: var(--paper);
+  border-left: 5px double var(--madder);
+}
+
 .panel {
   display: flex;
   flex-direction: column;
   gap: 1.1rem;
   overflow-y: auto;
-  padding: 1rem 1.9rem 1.75rem;
-  color: var(--ink);
-  background: var(--paper);
-  border-left: 5px double var(--madder);
+  padding: 1.3rem 1.7rem;
 }
 
 .panel section { display: grid; gap: 0.65rem }
@@ -215,3 +222,17 @@ h2.eyebrow { color: var(--madder) }
 .detail.hole .verse { font-size: 1rem; color: var(--faded); text-decoration: line-through rgb(146 34 36 / 0.45) }
 .detail .lack { color: var(--madder) }
 .detail mark { margin-left: 0.2em; padding: 0.05em 0.25em; color: var(--ink); background: #f3d68e; border-radius: 3px }
+
+/* The tools, and the whole song */
+
+.tools { display: flex; justify-content: space-around; padding: 0.3rem 0.6rem; background: #ebdfc4; border-top: 1px solid var(--rule) }
+.tools button { padding-inline: 0.45rem; font-size: 0.9rem }
+.toasts { --toasts-inset: auto auto 1rem 1rem }
+
+dialog:has(.song) { width: min(36rem, 100vw - 1.5rem); max-width: none; color: var(--ink); background: var(--paper) }
+.song { display: grid; gap: 1.5rem }
+.song header { display: flex; align-items: center; justify-content: space-between }
+.song section { display: grid; gap: 0.35rem }
+.song :is(h2, h3, p, blockquote) { margin: 0 }
+.song h2 { font-size: 1.8rem; color: var(--madder) }
+.difference { justify-self: start; padding: 0.05em 0.4em; font-size: 0.88rem; background: #f3d68e; border-radius: 3px }

@@ -1,5 +1,8 @@
 // Her verses, with the names of things marked in the colors of their threads.
+import icons { Icon }
+import widgets/dialog { Dialog }
 import ../bands { Band }
+import ../fates { substitutes }
 import ../story { chapters }
 import ../verses { verse }
 
@@ -21,4 +24,39 @@ pub view Verse(band: Band) {
       </p>
     }
   </blockquote>
+}
+
+// The whole song from the start, with a note wherever it has left the first one.
+pub view Song(first: [Band], bands: [Band], on.close) {
+  <Dialog aria-label="Maral’s song" on.close={on.close()}>
+    <article class="song">
+      <header>
+        <h2>"Maral’s song"</h2>
+        <button class="ghost icon" aria-label="Close the song" on.click={on.close()}>
+          <Icon name={icons.x}/>
+        </button>
+      </header>
+      for row, band in bands key row {
+        <section>
+          <h3 class="eyebrow">"At {chapters[row].age}"</h3>
+          <p class="aside">{chapters[row].prompt}</p>
+          if band.holds() {
+            <Verse band={band}/>
+            <Differences first={first[row]} band={band}/>
+          } else {
+            <p class="difference">"Here there is a hole, and she only hums."</p>
+          }
+        </section>
+      }
+    </article>
+  </Dialog>
+}
+
+view Differences(first: Band, band: Band) {
+  if band.choice != first.choice {
+    <p class="difference">"In the first carpet, this was “{first.choice.title}”."</p>
+  }
+  for swap in substitutes(first, band) key swap.at {
+    <p class="difference">"With {swap.found.label} in place of {swap.lost.label}."</p>
+  }
 }

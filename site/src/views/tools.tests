@@ -1,0 +1,44 @@
+import test_tabs { becomes_true, css, open_tab }
+
+with test_tabs
+
+const rewoven = "/?life=aaaaaaaaaaaa&then=aaaaaca-aaaa"
+
+test "the song has each verse that holds, and names every substitute" {
+  tab = open_tab(rewoven)
+  tab.click("Song")
+  expect tab.count(css(".song .verse")) == 11
+  expect tab.texts(css(".difference")) == [
+    "In the first carpet, this was “Take in the baby”.",
+    "Here there is a hole, and she only hums.",
+    "With Ruben in place of Sona.",
+    "With Aram in place of Sona.",
+    "With Ruben in place of Sona.",
+  ]
+  tab.press("escape")
+  expect tab.count(css(".song")) == 0
+}
+
+test "the link that's copied is this carpet's" {
+  tab = open_tab(rewoven)
+  tab.click("Link")
+  expect (tab.copied() else "").ends_with(rewoven)
+  expect tab.is_visible("The link to this carpet is copied.")
+}
+
+test "the picture is saved as a PNG" {
+  tab = open_tab(rewoven)
+  tab.click("Picture")
+  expect becomes_true(10s, () => tab.downloads().size == 1)
+  file = tab.downloads()[0]
+  expect file.name == "carpet.png" and file.body[1..4] == "PNG".bytes
+  expect (file.body.be32(16), file.body.be32(20)) == (some(1410), some(2300))
+}
+
+test "a new life clears the loom, and Back brings the last carpet back" {
+  tab = open_tab(rewoven)
+  tab.double_click("New life")
+  expect tab.count(css(".rows .title")) == 0 and tab.is_disabled("Song")
+  tab.back()
+  expect tab.texts(css("#row-7 .note")) == ["a hole"]
+}
