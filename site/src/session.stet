@@ -6,7 +6,7 @@ import ./choices { Choice }
 import ./codes
 import ./life { Life }
 import ./stages { Stage }
-import ./story { chapters }
+import ./story { chapters, row_count }
 
 // The carpet that's on the loom when the page opens.
 pub const sample = codes.read_life("aaabbbaacbac") else panic("the sample breaks the rules")
@@ -47,6 +47,12 @@ pub live focus: Size? = match @stage {
   :weaving(life) => Size.of(life.bands.size - 1)
   :finished(carpet) => carpet.bands.find_where(band => not band.holds())
   :welcome => none
+}
+
+// The row whose verse the panel is showing.
+pub live sung_row: Size? = match @stage {
+  :finished(carpet) => @selected else @reworked else carpet.unpicked else row_count - 1
+  else => @focus
 }
 
 // This hears Back and Forward.

@@ -13,8 +13,7 @@ import ./song { Sung, Verse }
 
 pub view Finished(carpet: Carpet) {
   if carpet.unpicked is some(row) {
-    sung = session.reworked else row
-    if session.selected is none {
+    if session.selected is none and session.sung_row is some(sung) {
       <Sung key={carpet.bands[sung].choice.title} row={sung} band={carpet.bands[sung]}/>
     }
     <Tally carpet={carpet} unpicked={row}/>
@@ -38,8 +37,8 @@ view Invitation(carpet: Carpet) {
       <Knots carpet={carpet}/>
     } else {
       <h2 id="heading" tabindex="-1">"The carpet is finished"</h2>
-      if carpet.bands.last() is some(band) { <Verse band={band}/> }
     }
+    if session.sung_row is some(row) { <Verse band={carpet.bands[row]}/> }
   </section>
   <section>
     <h3 class="eyebrow">"Now unpick one early row"</h3>

@@ -4,6 +4,7 @@ import icons { Icon }
 import widgets/toasts
 import ../picture
 import ../session
+import ../voice
 import ./cards { is_first_click }
 import ./song { Song }
 
@@ -35,6 +36,9 @@ pub view Tools() {
   live is_bare = session.on_loom.is_empty()
 
   <footer class="tools">
+    <button class="ghost small" aria-pressed={voice.is_on} on.click={voice.toggle()}>
+      <Icon name={if voice.is_on { icons.volume_2 } else { icons.volume_x }}/>"Sound"
+    </button>
     <button class="ghost small" disabled={@is_bare} on.click={@is_reading = true}>
       <Icon name={icons.scroll_text}/>"Song"
     </button>

@@ -42,3 +42,21 @@ test "a new life clears the loom, and Back brings the last carpet back" {
   tab.back()
   expect tab.texts(css("#row-7 .note")) == ["a hole"]
 }
+
+test "sound is off until it's asked for, and the page carries on while she hums" {
+  tab = open_tab(rewoven)
+  expect tab.attribute("Sound", "aria-pressed") == "false"
+  tab.click("Sound")
+  for step in [
+    css("#row-7"),
+    "Dig out and begin again",
+    "New life",
+    "Follow the goats",
+    "Take back a row",
+  ] {
+    tab.click(step)
+  }
+
+  expect tab.attribute("Sound", "aria-pressed") == "true"
+  expect tab.browser_messages().is_empty()
+}
