@@ -19,7 +19,7 @@ body { margin: 0; background: var(--night) }
 
 main {
   display: grid;
-  grid-template-columns: minmax(0, 1fr) clamp(23rem, 37vw, 33rem);
+  grid-template-columns: minmax(0, 1fr) clamp(23rem, 40vw, 35rem);
   height: 100dvh;
 }
 
@@ -71,6 +71,7 @@ main {
   background: none;
   border-radius: 0 5px 5px 0;
   opacity: 1;
+  scroll-margin-block: calc(var(--knot) * 24);
 }
 
 .rows button:enabled:hover { color: #fff6e0; background: rgb(255 232 190 / 0.1) }
@@ -225,8 +226,8 @@ h2.eyebrow { color: var(--madder) }
 
 /* The tools, and the whole song */
 
-.tools { display: flex; justify-content: space-around; padding: 0.3rem 0.6rem; background: #ebdfc4; border-top: 1px solid var(--rule) }
-.tools button { padding-inline: 0.45rem; font-size: 0.9rem }
+.tools { display: flex; flex-wrap: wrap; justify-content: space-around; padding: 0.3rem; background: #ebdfc4; border-top: 1px solid var(--rule) }
+.tools button { gap: 0.25rem; padding-inline: 0.25rem; font-size: 0.85rem }
 .toasts { --toasts-inset: auto auto 1rem 1rem }
 
 dialog:has(.song) { width: min(36rem, 100vw - 1.5rem); max-width: none; color: var(--ink); background: var(--paper) }
@@ -236,3 +237,29 @@ dialog:has(.song) { width: min(36rem, 100vw - 1.5rem); max-width: none; color: v
 .song :is(h2, h3, p, blockquote) { margin: 0 }
 .song h2 { font-size: 1.8rem; color: var(--madder) }
 .difference { justify-self: start; padding: 0.05em 0.4em; font-size: 0.88rem; background: #f3d68e; border-radius: 3px }
+
+/* On a phone, the loom is a window above the panel, which follows the row that's in hand. */
+
+@media (max-width: 56rem) and (orientation: portrait) {
+  main { grid-template: 40dvh minmax(0, 1fr) / minmax(0, 1fr) }
+  .stage { place-content: safe center; overflow: hidden auto }
+  .loom { --knot: min((100cqw - 13.5rem) / 153, 3.6px) }
+  .paper { border-left: 0; border-top: 5px double var(--madder) }
+}
+
+@media (max-width: 36rem) {
+  :root { --font-size: 16px }
+  .panel { gap: 0.8rem; padding: 0.9rem 1rem }
+  .prompt, .verse, .option strong, .panel .welcome { font-size: 1.02rem }
+  .panel .welcome { gap: 0.7rem }
+  .toasts { --toasts-inset: 1rem 1rem auto 1rem }
+}
+
+/* Where the rows' names don't fit, each keeps its age, underlined in the color of its fate. */
+@media (max-width: 36rem), (max-height: 30rem), (max-width: 56rem) and (orientation: landscape) {
+  .stage { place-content: safe center; overflow: hidden auto }
+  .loom { --knot: min((100cqw - 2rem) / 153, 3px); width: calc(var(--knot) * 153 + 1.5rem) }
+  .rows button { grid-template-columns: 1.2rem; padding-left: calc(var(--knot) * 117 + 0.4rem); font-size: 0.85rem }
+  .rows .title { position: absolute; width: 1px; height: 1px; overflow: hidden; clip-path: inset(50%) }
+  .rows .note { grid-column: 1; width: 1rem; height: 4px; overflow: hidden; color: transparent; background: var(--fate); border-radius: 2px }
+}

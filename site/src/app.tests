@@ -1,11 +1,131 @@
-import test_tabs { css, open_tab, wait }
+import test_tabs { BrowserTab, TestColor, css, open_blank_tab, open_tab, wait }
 
-test "the carpet is woven from the bottom up" with test_tabs {
+with test_tabs
+
+const home_life = "/?life=aaaaaaaaaaaa"
+
+// Long enough for the shuttle to cross the whole carpet, and for the loose wool to fall.
+const weaving_time = 5s
+
+fn open_woven(address: Str) -> BrowserTab {
+  tab = open_tab(address)
+  tab.set_frame_rate(10)
+  wait(weaving_time)
+  tab
+}
+
+// The color on one of the loom's canvases, at a point that's measured in knots.
+fn color(tab: BrowserTab, canvas: Str, x: F64, y: F64) -> TestColor {
+  knot = tab.bounding_box(css(canvas)).width / 153.0
+  tab.color_at(css(canvas), x * knot, y * knot)
+}
+
+// `x` counts from the carpet's left edge, and `y` down from the top of the row.
+fn knot(tab: BrowserTab, row: Int, x: Int, y: Int) -> TestColor {
+  color(tab, "#knots", F64(32 + x) + 0.4, F64(19 + (11 - row) * 15 + y) + 0.4)
+}
+
+// Knots are shaded by up to 8% either way.
+fn is_dyed(color: TestColor, r: Int, g: Int, b: Int) -> Bool {
+  color.a == 255
+    and [(color.r, r), (color.g, g), (color.b, b)].all(
+      ((seen, dye)) => (seen - dye).abs() <= dye * 8 / 100 + 1
+    )
+}
+
+// Some knots from each place in each of the rows up to this one.
+fn swatches(tab: BrowserTab, rows: Int) -> List<TestColor> {
+  var colors = List<TestColor>()
+  for row in 0..rows {
+    for x in [15, 22, 28, 41, 101] { colors.push(knot(tab, row, x, 7)) }
+  }
+
+  colors
+}
+
+test "the carpet is woven from the bottom up" {
   tab = open_tab("/")
-  box = tab.bounding_box(css("#knots"))
   wait(1s)
-  expect tab.color_at(css("#knots"), box.width * 0.6, box.height * 0.9).a == 255
-  expect tab.color_at(css("#knots"), box.width * 0.6, box.height * 0.1).a == 0
+  expect knot(tab, 0, 22, 7).a == 255 and knot(tab, 11, 22, 7).a == 0
   wait(3s)
-  expect tab.color_at(css("#knots"), box.width * 0.6, box.height * 0.1).a == 255
+  expect knot(tab, 11, 22, 7).a == 255
+}
+
+test "each row is painted with its own choice's ground and figures" {
+  tab = open_woven("/?life=ba")
+
+  // The goats are on rust and the foal on indigo, with Idris's white belt and the mare's coral
+  // saddle.
+  expect is_dyed(knot(tab, 0, 22, 7), 134, 62, 28) and is_dyed(knot(tab, 1, 22, 7), 32, 48, 98)
+  expect is_dyed(knot(tab, 0, 40, 8), 240, 226, 196) and is_dyed(knot(tab, 1, 40, 6), 232, 112, 82)
+  expect knot(tab, 2, 22, 7).a == 0
+}
+
+test "a hole shows the bare warp until it's mended, and the earlier rows never change" {
+  tab = open_woven(home_life)
+  before = swatches(tab, 5)
+  tab.click(css("#row-5"))
+  tab.click("Walk with the pilgrims")
+  wait(weaving_time)
+  for row in 0..12 { expect (knot(tab, row, 22, 7).a == 0) == (row == 7) }
+
+  tab.click("Dig out and begin again")
+  wait(weaving_time)
+  expect is_dyed(knot(tab, 7, 22, 7), 30, 72, 52)
+  expect swatches(tab, 5) == before
+}
+
+test "restoring repaints the first carpet, even while the shuttle is still tearing it" {
+  set_time_limit(120s)
+  tab = open_woven(home_life)
+  before = swatches(tab, 12)
+  tab.click(css("#row-0"))
+  tab.click("Follow the goats")
+  wait(2s)
+  expect knot(tab, 3, 22, 7).a == 0
+  tab.click("Put the first choice back")
+  tab.resize(1200, 1000)
+  tab.resize(1280, 720)
+  wait(weaving_time)
+  expect swatches(tab, 12) == before
+}
+
+test "the first carpet is shown at once, and so is everything if motion is reduced" {
+  tab = open_blank_tab()
+  tab.set_reduced_motion(true)
+  tab.visit("{home_life}&then=ba----------")
+  wait(100ms)
+  expect knot(tab, 11, 58, 7).a == 255 and knot(tab, 11, 22, 7).a == 0
+  tab.set_reduced_motion(false)
+  tab.click("See the first carpet")
+  wait(100ms)
+  expect knot(tab, 11, 22, 7).a == 255
+}
+
+test "a thread rings the figure that was needed, and the one in the row that brought it" {
+  // The caravan in the third row needed the mare, from the second.
+  tab = open_woven("/?life=bab")
+  expect is_dyed(color(tab, "#threads", 47.5 + 6.9, 161.5), 134, 191, 224)
+  expect is_dyed(color(tab, "#threads", 73.5 + 6.9, 176.5), 134, 191, 224)
+  expect color(tab, "#threads", 73.5 + 6.9, 191.5).a == 0
+}
+
+test "the page fits a phone either way up, and keeps the row in hand in sight" {
+  (width, height) = each((360, 740), (844, 390))
+  tab = open_blank_tab()
+  tab.resize(width, height)
+  tab.visit("{home_life}&then=ba----------")
+  for part in ["html", ".stage", ".panel", ".tools"] {
+    expect not tab.overflows_horizontally(css(part))
+  }
+
+  (stage, row) = (tab.bounding_box(css(".stage")), tab.bounding_box(css("#row-2")))
+  expect stage.y <= row.y and row.y + row.height <= stage.y + stage.height
+}
+
+test "nothing that's pressed at random makes the page panic" {
+  set_time_limit(120s)
+  tab = open_tab(each("/", "{home_life}&then=bababa-aaaaa"))
+  tab.set_frame_rate(4)
+  tab.run_random_steps(60)
 }

@@ -7,10 +7,10 @@ import ../verses { capitalized, listed }
 import ./chips { Chip, Chips }
 
 // The row is the one that follows the earlier bands.
-pub view Cards(earlier: [Band], leave_out: Choice? = none, on.pick: Choice) {
+pub view Cards(earlier: [Band], leave_out: Size? = none, on.pick: Choice) {
   <div class="cards">
     for option, choice in chapters[earlier.size].choices key option {
-      if choice == leave_out { continue }
+      if option == leave_out { continue }
       band = weave(earlier, choice)
       <button
         class="plain option"

@@ -2,6 +2,7 @@
 import icons { Icon }
 import ../bands { Band }
 import ../carpet { Carpet, early_rows }
+import ../codes { option_number }
 import ../fates { fate, odds }
 import ../session
 import ../story { chapters }
@@ -15,12 +16,15 @@ pub view Detail(carpet: Carpet, row: Size) {
   band = carpet.bands[row]
   first = carpet.first.bands[row]
 
+  // A hole that comes up by itself only says what it lacks, to leave room for the mends.
+  is_brief = session.selected != row
+
   <section class="detail {fate(carpet, row).name}">
     <header>
       <h3 id="detail" class="eyebrow" tabindex="-1">
         "At {chapters[row].age} · {if band.holds() { "" } else { "A hole: " }}{band.choice.title}"
       </h3>
-      if session.selected is not none {
+      if not is_brief {
         <button
           class="ghost small icon"
           aria-label="Close this row"
@@ -30,11 +34,12 @@ pub view Detail(carpet: Carpet, row: Size) {
         </button>
       }
     </header>
-    if session.selected == row {
+    if not is_brief {
       <Verse band={if band.holds() { band } else { first }}/>
     }
     <div class="terms">
       for at in 0..band.threads.size {
+        if is_brief and band.threads[at] is not none { continue }
         <Leaning earlier={carpet.bands[..row]} band={band} first={first} at={at}/>
       }
       if band.holds() { <Gifts choice={band.choice}/> }
@@ -72,25 +77,19 @@ view Leaning(earlier: [Band], band: Band, first: Band, at: Size) {
 }
 
 view Alternatives(carpet: Carpet, row: Size) {
+  woven = option_number(row, carpet.bands[row].choice)
+
   <section>
     if carpet.can_unpick(row) {
       <h3 class="eyebrow">"Unpick it, and choose again"</h3>
       <p>{chapters[row].prompt}</p>
-      <Cards
-        earlier={carpet.bands[..row]}
-        leave_out={carpet.bands[row].choice}
-        on.pick={session.unpick(row, value)}
-      />
+      <Cards earlier={carpet.bands[..row]} leave_out={woven} on.pick={session.unpick(row, value)}/>
     } else if carpet.can_mend(row) {
       <h3 class="eyebrow">
         if carpet.bands[row].holds() { "Mend it another way" } else { "Mend the hole" }
       </h3>
       <p>{chapters[row].prompt}</p>
-      <Cards
-        earlier={carpet.bands[..row]}
-        leave_out={carpet.bands[row].choice}
-        on.pick={session.mend(row, value)}
-      />
+      <Cards earlier={carpet.bands[..row]} leave_out={woven} on.pick={session.mend(row, value)}/>
     } else if row >= early_rows {
       <p class="aside">"Only the rows up to age {chapters[early_rows - 1].age} can be unpicked."</p>
     } else {

@@ -5,20 +5,29 @@ import ../story { chapters }
 import ../telling { note }
 
 pub view Rows() {
+  // On a small screen the loom scrolls, so this keeps the row that's in hand in sight.
+  task follow_row {
+    restart on session.focus, session.sung_row
+
+    await next_draw()
+    Window.scroll_into_view("row-{session.focus else session.sung_row else 0}")
+  }
+
   <ol class="rows" aria-label="The rows of the carpet">
     for row, chapter in chapters key row {
-      band = session.on_loom.get(row)
       <li>
         <button
           id="row-{row}"
           class="plain"
           class.current={session.focus == row}
-          disabled={band is none}
+          disabled={row >= session.on_loom.size}
           aria-pressed={session.selected == row}
           on.click={session.select(if session.selected == row { none } else { row })}
         >
           <span class="age">"{chapter.age} "</span>
-          if band is some(it) { <span class="title">{it.choice.title}</span> }
+          if session.on_loom.get(row) is some(band) {
+            <span class="title">{band.choice.title}</span>
+          }
           if not session.is_comparing
               and session.stage is :finished(carpet)
               and note(carpet, row) is some(words) {

@@ -17,7 +17,7 @@ pub view Welcome() {
       "becomes a band, tied to the people, skills and possessions that it needed."
     </p>
     <p>
-      "When it’s finished, unpick one early row and choose again. Some of her life will fall into "
+      "When it’s finished, unpick one early row and choose again. Some of her life may fall into "
       "holes. See how much of it would have happened anyway."
     </p>
     <div class="row">
