@@ -69,6 +69,10 @@ pub fn Carpet.unpick(edit self, row: Size, choice: Choice) -> Bool {
   }
 
   claim @first == old @first
+  claim if result {
+    every other, band in @bands { other == row or band.choice == @first.bands[other].choice }
+  }
+
   claim if result and choice == @first.bands[row].choice { @bands == @first.bands }
 
   if not @can_unpick(row) or not can_weave(@bands[..row], choice) { return false }
@@ -112,6 +116,10 @@ fn changed(first: Life, bands: [Band], row: Size, choice: Choice) -> List<Band> 
   claim every later in row + 1..result.size {
     is_sound(result[..later], result[later])
       and is_kept_if_possible(result[..later], first.bands[later], result[later])
+  }
+
+  claim every later in row + 1..result.size {
+    result[later].choice == first.bands[later].choice or result[later].choice == bands[later].choice
   }
 
   claim if bands == first.bands and choice == bands[row].choice { result == first.bands }

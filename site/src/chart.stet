@@ -1,6 +1,7 @@
 // The weaver's chart: which dye each knot of the carpet has. Knots are counted from the bottom
 // left, which is the order that they're tied in.
 import ./bands { Band }
+import ./carpet { Carpet, first_choices_give_first_carpet }
 import ./codes { option_number }
 import ./dyes { Dye }
 import ./figures { Figure }
@@ -44,6 +45,14 @@ pub fn chart(bands: [Band]) -> Knots {
   if bands.size == row_count { knots.append(end_knots(height - border)) }
   knots.grow_by(width * height - knots.size, none)
   knots
+}
+
+pub proof fn first_choices_give_first_knots(carpet: Carpet) {
+  claim if every row, band in carpet.bands { band.choice == carpet.first.bands[row].choice } {
+    chart(carpet.bands) == chart(carpet.first.bands)
+  }
+
+  first_choices_give_first_carpet(carpet)
 }
 
 pub fn count_changed(before: Knots, after: Knots) -> Int {
