@@ -11,7 +11,7 @@ import ./views/welcome { Welcome }
 const config = site.Config { base: "./" }
 
 view Page() {
-  <main class="light" on.keydown.escape={if session.selected is not none { session.select(none) }}>
+  <main class="light" on.keydown.escape={session.close_row()}>
     <div class="stage">
       <div class="loom"><Loom/><Rows/></div>
     </div>

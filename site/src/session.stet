@@ -104,11 +104,17 @@ pub fn compare() {
   @selected = none
 }
 
-pub fn select(row: Size?) {
+pub fn select(row: Size) {
   if @stage is :welcome { open_sample() }
   @selected = row
   @is_comparing = false
   turn_page()
+}
+
+// The focus goes back to the row's button, so that the keyboard can go on to the next row.
+pub fn close_row() {
+  row = @selected.take() else return
+  Window.focus("row-{row}")
 }
 
 fn rework(row: Size, change: fn(edit Carpet) -> Bool) {

@@ -33,7 +33,7 @@ pub const fair = Chapter {
   prompt: "The wool sold well, for once. At the autumn fair my father said that I could choose one thing.",
   choices: [
     Choice {
-      title: "Choose the grey foal",
+      title: "Choose the gray foal",
       opening: "I chose a foal, all knees and thistledown,",
       closing: "Who grew to be the surest mare in town.",
       gifts: [:mare],

@@ -25,11 +25,7 @@ pub view Detail(carpet: Carpet, row: Size) {
         "At {chapters[row].age} · {if band.holds() { "" } else { "A hole: " }}{band.choice.title}"
       </h3>
       if not is_brief {
-        <button
-          class="ghost small icon"
-          aria-label="Close this row"
-          on.click={session.select(none)}
-        >
+        <button class="ghost small icon" aria-label="Close this row" on.click={session.close_row()}>
           <Icon name={icons.x}/>
         </button>
       }

@@ -58,12 +58,12 @@ test "only an early row can be unpicked, and only one at a time" {
 
 test "the first choice can be put back by its button, or by choosing it again" {
   by_button = each(true, false)
-  tab = unpick("Choose the grey foal", "Ask for the cracked lute")
+  tab = unpick("Choose the gray foal", "Ask for the cracked lute")
   if by_button {
     tab.click("Put the first choice back")
   } else {
     tab.click(css("#row-1"))
-    tab.click("Choose the grey foal")
+    tab.click("Choose the gray foal")
   }
 
   expect tab.texts(css("#heading")) == ["The first carpet is back"]
@@ -79,6 +79,7 @@ test "a row says how often it would happen anyway, and Escape closes it" {
   tab.click(css("#row-8"))
   expect tab.texts(css(".odds")) == ["Unpick any earlier row, and this still happens."]
   tab.press("escape")
+  expect tab.is_focused(css("#row-8"))
   expect tab.texts(css("#heading")) == ["The carpet is finished"]
 }
 
@@ -130,4 +131,14 @@ test "the first carpet can be looked at, without losing the rewoven one" {
   tab.click("See the first carpet")
   tab.click(css("#row-5"))
   expect tab.texts(css("#row-5 .note")) == ["a hole"]
+}
+
+test "a row opens by a double click or the keyboard, and closes when it's pressed again" {
+  tab = open_tab("/?life=aaaaaaaaaaaa")
+  tab.double_click(css("#row-3"))
+  expect tab.texts(css("#detail")) == ["At 19 · Marry the beekeeper"]
+  tab.press_in(css("#row-4"), "enter")
+  expect tab.texts(css("#detail")) == ["At 24 · Nurse the sick"] and tab.is_focused(css("#detail"))
+  tab.click(css("#row-4"))
+  expect tab.count(css("#detail")) == 0
 }

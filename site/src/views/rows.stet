@@ -3,6 +3,11 @@ import ../fates { fate }
 import ../session
 import ../story { chapters }
 import ../telling { note }
+import ./cards { is_first_click }
+
+fn toggle(row: Size) {
+  if session.selected == row { session.close_row() } else { session.select(row) }
+}
 
 pub view Rows() {
   // On a small screen the loom scrolls, so this keeps the row that's in hand in sight.
@@ -22,7 +27,7 @@ pub view Rows() {
           class.current={session.focus == row}
           disabled={row >= session.on_loom.size}
           aria-pressed={session.selected == row}
-          on.click={session.select(if session.selected == row { none } else { row })}
+          on.click={if is_first_click(event) { toggle(row) }}
         >
           <span class="age">"{chapter.age} "</span>
           if session.on_loom.get(row) is some(band) {

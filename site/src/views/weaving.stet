@@ -27,7 +27,7 @@ pub view Weaving(life: Life) {
       >
         <Icon name={icons.undo_2}/>"Take back a row"
       </button>
-      <button class="ghost small" on.click={session.let_her_finish()}>
+      <button class="ghost small" on.click={if is_first_click(event) { session.let_her_finish() }}>
         <Icon name={icons.fast_forward}/>"Let her choose the rest"
       </button>
     </div>

@@ -11,7 +11,7 @@ fn weave(titles: [Str]) -> BrowserTab {
 }
 
 test "each choice is sung, and leads to the next age" {
-  tab = weave(["Follow the goats", "Choose the grey foal", "Join the salt caravan"])
+  tab = weave(["Follow the goats", "Choose the gray foal", "Join the salt caravan"])
   expect tab.texts(css(".verse p")) == [
     "When Davit’s camels came, I begged to go.",
     "I brought the mare, and she could bear a load,",
@@ -22,7 +22,7 @@ test "each choice is sung, and leads to the next age" {
 }
 
 test "a choice that she can't make is closed, and says what's lacking" {
-  tab = weave(["Follow the goats", "Choose the grey foal"])
+  tab = weave(["Follow the goats", "Choose the gray foal"])
   expect tab.is_disabled("Learn from the dyer") and tab.is_enabled("Join the salt caravan")
   expect tab.texts(css(".lack"))
     == ["She lacks a way to win her over: fine knotting, reading or the bracelet."]
@@ -54,12 +54,12 @@ test "she can choose the rest herself" {
 }
 
 test "an earlier row can be heard again, without losing the place" {
-  tab = weave(["Follow the goats", "Choose the grey foal"])
+  tab = weave(["Follow the goats", "Choose the gray foal"])
   expect tab.is_disabled(css("#row-2"))
   tab.click(css("#row-0"))
   expect tab.texts(css(".verse p"))[0] == "I followed Idris and his goats all day,"
   tab.click("Join the salt caravan")
   expect tab.texts(css(".rows .title"))
-    == ["Follow the goats", "Choose the grey foal", "Join the salt caravan"]
+    == ["Follow the goats", "Choose the gray foal", "Join the salt caravan"]
   expect tab.texts(css(".verse p"))[0] == "When Davit’s camels came, I begged to go."
 }
