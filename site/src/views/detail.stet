@@ -1,6 +1,6 @@
 // One row of a finished carpet: its verse, what it leans on, and what could be woven there instead.
 import icons { Icon }
-import ../bands { Band }
+import ../bands { Band, can_weave }
 import ../carpet { Carpet, early_rows }
 import ../codes { option_number }
 import ../fates { fate, odds }
@@ -77,7 +77,10 @@ view Alternatives(carpet: Carpet, row: Size) {
 
   <section>
     if carpet.can_unpick(row) {
-      <h3 class="eyebrow">"Unpick it, and choose again"</h3>
+      open = chapters[row].choices.count(choice => can_weave(carpet.bands[..row], choice))
+      <h3 class="eyebrow">
+        if open > 1 { "Unpick it, and choose again" } else { "Nothing else was open to her then" }
+      </h3>
       <p>{chapters[row].prompt}</p>
       <Cards earlier={carpet.bands[..row]} leave_out={woven} on.pick={session.unpick(row, value)}/>
     } else if carpet.can_mend(row) {

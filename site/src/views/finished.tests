@@ -142,3 +142,21 @@ test "a row opens by a double click or the keyboard, and closes when it's presse
   tab.click(css("#row-4"))
   expect tab.count(css("#detail")) == 0
 }
+
+test "a row where she had no other choice says so" {
+  tab = open_tab("/?life=acbccccccccc")
+  tab.click(css("#row-4"))
+  expect tab.is_visible("Nothing else was open to her then")
+  tab.click(css("#row-3"))
+  expect tab.is_visible("Unpick it, and choose again")
+}
+
+test "the strip and the count of knots follow an unpicking" {
+  // Only the first row changes. Its ground is 13 lines of 99 knots, less its medallion and figures.
+  tab = open_tab("/?life=cccccccccccc&then=accccccccccc")
+  changed = tab.texts(css(".knots"))[0].replace(",", "").cut(' ').0.to_int() else 0
+  expect 13 * 99 / 2 < changed < 13 * 99
+  tab.visit("/?life=aaaaaaaaaaaa&then=aaaaaca-aaaa")
+  expect tab.texts(css(".strip .hole")) == ["41"]
+  expect tab.texts(css(".strip .substituted")) == ["56", "66", "80"]
+}
