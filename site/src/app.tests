@@ -110,6 +110,17 @@ test "a thread rings the figure that was needed, and the one in the row that bro
   expect color(tab, "#threads", 73.5 + 6.9, 191.5).a == 0
 }
 
+test "picking a row shades the rows that no thread joins to it" {
+  // At 24 she needed Anush, from 15, and the house that it brought was needed at 29.
+  tab = open_woven(home_life)
+  tab.click(css("#row-4"))
+  wait(100ms)
+  for row in 0..12 {
+    is_clear = color(tab, "#threads", 120.0, F64(26 + (11 - row) * 15)).a == 0
+    expect is_clear == (row is 2 | 4 | 5)
+  }
+}
+
 test "the page fits a phone either way up, and keeps the row in hand in sight" {
   (width, height) = each((360, 740), (844, 390))
   tab = open_blank_tab()

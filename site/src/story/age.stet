@@ -133,7 +133,7 @@ pub const dimming = Chapter {
       opening: "A neighbor’s girl hung round my door all spring.",
       needs: [
         Need("patterns to pass on", [
-          Way(:book, "I gave * into her lap,"),
+          Way(:book, "I laid * open in her lap,"),
           Way(:knotting, "My * was still there, in the dark,"),
         ]),
         Need("a tune to count by", [

@@ -95,8 +95,11 @@ test "mending the last hole makes the carpet whole, and compares the two lives" 
     "At 35, fine knotting stood in for Emin.",
     "At 66, Sona stood in for Emin.",
   ]
-  expect tab.texts(css(".belongings"))[..2]
-    == ["Only in this life: AramSona", "Only in the first: Eminthe mare"]
+  expect tab.texts(css(".belongings:nth-of-type(1) .chip-of")) == ["Aram", "Sona"]
+  expect tab.texts(css(".belongings:nth-of-type(2) .chip-of")) == ["Emin", "the mare"]
+  expect tab.texts(css(".belongings:nth-of-type(3) .chip-of")).join(", ")
+    == "Nana, Idris, Anush, fine knotting, dye craft, herb lore, the silver, the house, the flock, "
+      + "the blue, the spectacles"
   expect tab.texts(css(".verse p:first-child"))
     == ["I picked her up, and could not put her down.", "A darn or two, some color that is new,"]
 }

@@ -60,3 +60,23 @@ test "sound is off until it's asked for, and the page carries on while she hums"
   expect tab.attribute("Sound", "aria-pressed") == "true"
   expect tab.browser_messages().is_empty()
 }
+
+test "the picture of a restored carpet is the first one's, byte for byte" {
+  set_time_limit(120s)
+  tab = open_tab("/?life=aaaaaaaaaaaa")
+  visits: List<List<Text>> = [
+    [],
+    [css("#row-0"), "Follow the goats", "Join the salt caravan"],
+    ["Put the first choice back"],
+  ]
+  for at, steps in visits {
+    for step in steps { tab.click(step) }
+
+    tab.click("Picture")
+    expect becomes_true(10s, () => tab.downloads().size == at + 1)
+  }
+
+  pictures = tab.downloads()
+  expect pictures[1].body != pictures[0].body
+  expect pictures[2].body == pictures[0].body
+}

@@ -63,3 +63,12 @@ test "an earlier row can be heard again, without losing the place" {
     == ["Follow the goats", "Choose the gray foal", "Join the salt caravan"]
   expect tab.texts(css(".verse p"))[0] == "When Davit’s camels came, I begged to go."
 }
+
+test "a choice shows all that it brings, each with its own figure" {
+  tab = weave([])
+  expect tab.texts(css("#option-1 .chip-of")) == ["Idris", "pathfinding"]
+
+  // The middle of Idris's figure is his green coat, and Leyla's is her coral dress.
+  expect tab.color_at(css("#option-1 .person canvas"), 9.0, 13.0).g == 178
+  expect tab.color_at(css("#option-2 .person canvas"), 13.0, 13.0).g == 112
+}
