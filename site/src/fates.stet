@@ -1,5 +1,5 @@
 // What became of each row after an unpicking, and how much would have happened anyway.
-import ./bands { Band, can_weave, source }
+import ./bands { Band, can_weave, has, source }
 import ./carpet { Carpet, early_rows }
 import ./life { Life }
 import ./story { chapters }
@@ -17,6 +17,16 @@ pub table Fate | label: Str               | is_kept: Bool = false {
 // A thing that stands in for one that's gone, to meet the need at this position in the choice.
 pub data Substitute { at: Size, lost: Thing, found: Thing }
 
+// The event is the same, and meets one of its needs by another thing than it first did.
+pub spec fn stands_in(first: Band, band: Band, swap: Substitute) -> Bool {
+  band.choice == first.choice
+    and first.threads.get(swap.at) is some(some(was))
+    and band.threads.get(swap.at) is some(some(now))
+    and was.way.thing == swap.lost
+    and now.way.thing == swap.found
+    and swap.lost != swap.found
+}
+
 pub fn fate(carpet: Carpet, row: Size) -> Fate {
   require row < carpet.bands.size
 
@@ -26,6 +36,13 @@ pub fn fate(carpet: Carpet, row: Size) -> Fate {
       and row > unpicked
       and can_weave(carpet.bands[..row], carpet.first.bands[row].choice))
   claim (result == :hole) == not carpet.bands[row].holds()
+
+  // No substitute hides in a row that's said to be untouched, or to have held as it was.
+  claim (result == :substituted)
+    == (carpet.bands[row].holds()
+      and any swap: Substitute { stands_in(carpet.first.bands[row], carpet.bands[row], swap) })
+  claim (result == :untouched) == if carpet.unpicked is some(unpicked) { row < unpicked }
+  claim (result == :unpicked) == (carpet.unpicked == row)
 
   unpicked = carpet.unpicked else return :untouched
   if row < unpicked { return :untouched }
@@ -37,10 +54,20 @@ pub fn fate(carpet: Carpet, row: Size) -> Fate {
 }
 
 pub fn fates(carpet: Carpet) -> List<Fate> {
+  claim result.size == carpet.bands.size and every row, it in result { it == fate(carpet, row) }
+
   List.filled_by(carpet.bands.size, row => fate(carpet, row))
 }
 
+// Lists each substitute once, in the order of the needs.
 pub fn substitutes(first: Band, band: Band) -> List<Substitute> {
+  claim every swap in result { stands_in(first, band, swap) }
+  claim every swap: Substitute {
+    if stands_in(first, band, swap) { result.has(swap) }
+  }
+
+  claim every later in 1..result.size { result[later - 1].at < result[later].at }
+
   var found = List<Substitute>()
   if band.choice != first.choice { return found }
   for at, thread in band.threads {
@@ -50,6 +77,12 @@ pub fn substitutes(first: Band, band: Band) -> List<Substitute> {
   }
 
   found
+}
+
+// She's never said to have lost a thing that she still has, or to have found one that she hasn't.
+pub proof fn substitutes_are_for_what_is_gone(carpet: Carpet, row: Size, swap: Substitute) {
+  require row < carpet.bands.size and stands_in(carpet.first.bands[row], carpet.bands[row], swap)
+  claim has(carpet.bands[..row], swap.found) and not has(carpet.bands[..row], swap.lost)
 }
 
 // The things that she has after these bands.

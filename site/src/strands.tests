@@ -15,6 +15,8 @@ test "a strand runs from the figure that's needed to the one that was brought" {
 test "only a substitute's strand is marked" {
   expect needed_by(3, "caaaaaaaaaaa").map(it => (it.thing, it.is_substitute))
     == [(:leyla, true), (:mare, false)]
+  expect needed_by(6, "caaaaaaaaaaa").map(it => (it.thing, it.is_substitute))
+    == [(:anush, true), (:leyla, true)]
 }
 
 test "a hole has a loose end for what it lost" {

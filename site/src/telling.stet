@@ -2,7 +2,7 @@
 import ./bands { Band, source }
 import ./carpet { Carpet }
 import ./choices { Need }
-import ./fates { Fate, Odds, fate, fates, substitutes }
+import ./fates { Fate, Odds, Substitute, fate, fates, stands_in, substitutes }
 import ./story { chapters }
 import ./things { Thing }
 import ./verses { listed }
@@ -23,6 +23,15 @@ pub fn loss(earlier: [Band], thing: Thing) -> Text {
 
 // The few words that go under a row's name, if anything has happened to it.
 pub fn note(carpet: Carpet, row: Size) -> Text? {
+  require row < carpet.bands.size
+
+  // An event that's kept names each of its substitutes, and the thing that each stands in for.
+  claim every swap: Substitute {
+    if carpet.bands[row].holds() and stands_in(carpet.first.bands[row], carpet.bands[row], swap) {
+      result is some(words) and words.contains("{swap.found.label} for {swap.lost.label}")
+    }
+  }
+
   match fate(carpet, row) {
     :untouched => none
     :substituted => substitutes(carpet.first.bands[row], carpet.bands[row])

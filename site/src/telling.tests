@@ -17,6 +17,14 @@ test "her last words follow how much had to change" {
   }
 }
 
+test "a note names each of a row's substitutes, and nothing that stayed" {
+  carpet = spelled("aaaaaaaaaaaa", "caaaaaaaaaaa")
+  expect note(carpet, 6) == "Anush for Nana, Leyla for fine knotting"
+  expect note(carpet, 3) == "Leyla for Nana"
+  expect note(carpet, 4) == "held"
+  expect note(spelled("aaaaaaaaaaaa", "aaaaaca-aaaa"), 3) is none
+}
+
 expect counted(:hole, 2) == "2 holes"
 
 expect likelihood(Odds { kept: 1, out_of: 4 })

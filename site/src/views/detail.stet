@@ -3,7 +3,7 @@ import icons { Icon }
 import ../bands { Band, can_weave }
 import ../carpet { Carpet, early_rows }
 import ../codes { option_number }
-import ../fates { fate, odds }
+import ../fates { fate, odds, substitutes }
 import ../session
 import ../story { chapters }
 import ../telling
@@ -52,20 +52,19 @@ pub view Detail(carpet: Carpet, row: Size) {
 // What meets one of a band's needs, and what that stands in for.
 view Leaning(earlier: [Band], band: Band, first: Band, at: Size) {
   need = band.choice.needs[at]
-  before = if band.choice == first.choice { first.threads[at]?.way.thing } else { none }
 
   <p class="term leaning">
     if band.threads[at] is some(thread) {
       "{capitalized(need.label)}: "
       <Chip thing={thread.way.thing}/>
-      if before is some(lost) and lost != thread.way.thing {
-        <mark>" in place of {lost.label}"</mark>
+      if substitutes(first, band).first_where(swap => swap.at == at) is some(swap) {
+        <mark>" in place of {swap.lost.label}"</mark>
       }
       ", from when she was {chapters[thread.from].age}"
       if thread.way.is_spent { ", " <em class="cost">"given up"</em> }
     } else {
       <span class="lack">
-        if before is some(lost) { "{telling.loss(earlier, lost)} " }
+        if first.threads[at] is some(lost) { "{telling.loss(earlier, lost.way.thing)} " }
         {telling.lack(need)}
       </span>
     }

@@ -33,6 +33,36 @@ test "substitutes keep the later rows, and are named beside them and in the vers
   ]
 }
 
+test "a row with two substitutes names both, wherever the page speaks of it" {
+  tab = open_tab("/?life=aaaaaaaaaaaa&then=caaaaaaaaaaa")
+  expect tab.texts(css("#row-6 .note")) == ["Anush for Nana, Leyla for fine knotting"]
+  expect tab.texts(css(".changes li")) == [
+    "At 15, reading stood in for fine knotting.",
+    "At 19, Leyla stood in for Nana.",
+    "At 35, Anush stood in for Nana.",
+    "At 35, Leyla stood in for fine knotting.",
+  ]
+  tab.click(css("#row-6"))
+  expect tab.texts(css(".verse p"))[1..3]
+    == ["Anush laid colors out along the floor,", "And Leyla sat beside me for three years,"]
+  expect tab.texts(css(".leaning")) == [
+    "A design: Anush in place of Nana, from when she was 15",
+    "Good hands: Leyla in place of fine knotting, from when she was 7",
+  ]
+  tab.click("Song")
+  expect tab.texts(css(".song section:nth-of-type(7) .difference"))
+    == ["With Anush in place of Nana.", "With Leyla in place of fine knotting."]
+}
+
+test "a substitute for just the second need is put down to that need" {
+  tab = open_tab("/?life=aaaaaaaaaaaa&then=abaaaaaaaaaa")
+  tab.click(css("#row-3"))
+  expect tab.texts(css(".leaning")) == [
+    "A go-between: Nana, from when she was 7",
+    "A dowry: the bracelet in place of the mare, from when she was 11, given up",
+  ]
+}
+
 test "a row with no substitute is a hole, and says what it lacks" {
   tab = unpick("Run away to the city", "Marry the beekeeper")
   expect tab.texts(css("#heading")) == ["7 of the 8 later rows would have happened anyway"]
