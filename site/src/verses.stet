@@ -12,6 +12,11 @@ pub fn verse(band: Band) -> List<Line> {
     if thread is some(it) { result.any(line => line.named == it.way.thing) }
   }
 
+  // She never sings of a thing that the band doesn't lean on, such as one that she has lost.
+  claim every line in result {
+    if line.named is some(thing) { band.threads.any(thread => thread?.way.thing == thing) }
+  }
+
   var lines: List<Line> = [Line { before: band.choice.opening }]
   for thread in band.threads {
     if thread is some(it) { lines.push(line_for(it.way)) }
@@ -27,6 +32,11 @@ fn line_for(way: Way) -> Line {
 }
 
 pub fn Line.name(self) -> Text {
+  claim match @named {
+    some(thing) => result.equals_no_case_ascii(thing.label)
+    none => result.is_empty()
+  }
+
   thing = @named else return ""
   if @before.is_empty() { capitalized(thing.label) } else { thing.label }
 }

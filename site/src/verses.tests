@@ -1,4 +1,5 @@
 import ./samples { woven }
+import ./story { chapters }
 import ./story/youth
 
 test "a verse names what the band really used" {
@@ -23,6 +24,16 @@ test "a verse has its opening, a line for each need, and its closing" {
     "She saw my fine knotting, and she stood aside,",
     "And seven years my arms were red and blue.",
   ]
+}
+
+test "every line of the story is sung whole, with its thing's name in place of the star" {
+  for need in chapters.flat_map(chapter => chapter.choices).flat_map(choice => choice.needs) {
+    for way in need.ways {
+      written = way.line.replace("*", way.thing.label)
+      words = line_for(way).words()
+      expect words[1..] == written[1..] and words[..1] == written[..1].upper_ascii()
+    }
+  }
 }
 
 expect listed([], "or") == ""
