@@ -10,11 +10,24 @@ pub data Thread { way: Way, from: Size }
 pub data Band { choice: Choice, threads: List<Thread?> }
 
 // A band that doesn't hold is a hole. It didn't happen, so it brings and spends nothing.
-pub fn Band.holds(self) -> Bool { @threads.all(thread => thread is not none) }
+// The other claims are worded with these three, so each has its own claim, which calls no other.
+pub fn Band.holds(self) -> Bool {
+  claim result == not @threads.has(none)
 
-pub fn Band.brings(self, thing: Thing) -> Bool { @holds() and @choice.gifts.has(thing) }
+  @threads.all(thread => thread is not none)
+}
+
+pub fn Band.brings(self, thing: Thing) -> Bool {
+  claim result == (not @threads.has(none) and any gift in @choice.gifts { gift == thing })
+
+  @holds() and @choice.gifts.has(thing)
+}
 
 pub fn Band.spends(self, thing: Thing) -> Bool {
+  claim result
+    == (not @threads.has(none)
+      and any thread in @threads { thread?.way.thing == thing and thread?.way.is_spent == true })
+
   @holds()
     and @threads.any(thread => thread is some(it) and it.way.is_spent and it.way.thing == thing)
 }
@@ -34,6 +47,9 @@ pub spec fn has_from(earlier: [Band], thing: Thing, row: Int) -> Bool {
 pub fn source(earlier: [Band], thing: Thing) -> Size? {
   claim (result is not none) == has(earlier, thing)
   claim if result is some(row) { has_from(earlier, thing, row) }
+  claim if result is some(row) {
+    every since in row + 1..earlier.size { not earlier[since].brings(thing) }
+  }
 
   row = try earlier.find_last_where(band => band.brings(thing) or band.spends(thing))
   if earlier[row].brings(thing) { row } else { none }
@@ -46,6 +62,10 @@ pub fn can_meet(earlier: [Band], need: Need) -> Bool {
 }
 
 pub fn can_weave(earlier: [Band], choice: Choice) -> Bool {
+  claim result == every need in choice.needs {
+    any way in need.ways { has(earlier, way.thing) }
+  }
+
   choice.needs.all(need => can_meet(earlier, need))
 }
 
@@ -63,8 +83,13 @@ pub spec fn is_sound(earlier: [Band], band: Band) -> Bool {
     and every at, need in band.choice.needs { is_tied(earlier, need, band.threads[at]) }
 }
 
+// The thread takes the first of its need's ways that's open to her.
+pub spec fn is_first_way(earlier: [Band], need: Need, thread: Thread?) -> Bool {
+  thread?.way == need.ways.first_where(way => has(earlier, way.thing))
+}
+
 fn tie(earlier: [Band], need: Need) -> Thread? {
-  claim is_tied(earlier, need, result)
+  claim is_tied(earlier, need, result) and is_first_way(earlier, need, result)
 
   for way in need.ways {
     if source(earlier, way.thing) is some(from) { return Thread { way, from } }
@@ -76,6 +101,7 @@ fn tie(earlier: [Band], need: Need) -> Thread? {
 pub fn weave(earlier: [Band], choice: Choice) -> Band {
   claim result.choice == choice and is_sound(earlier, result)
   claim result.holds() == can_weave(earlier, choice)
+  claim every at, need in choice.needs { is_first_way(earlier, need, result.threads[at]) }
 
   Band { choice, threads: choice.needs.map(need => tie(earlier, need)) }
 }
@@ -111,6 +137,10 @@ pub fn reweave(earlier: [Band], band: Band) -> Band {
   claim result.holds() == can_weave(earlier, band.choice)
   claim every at, before in band.threads { stays_tied(earlier, before, result.threads[at]) }
   claim if is_sound(earlier, band) { result == band }
+  claim every at, need in band.choice.needs {
+    result.threads[at]?.way == band.threads[at]?.way and result.threads[at] is not none
+      or is_first_way(earlier, need, result.threads[at])
+  }
 
   needs = band.choice.needs
   threads = List.filled_by(needs.size, at => retie(earlier, needs[at], band.threads[at]))

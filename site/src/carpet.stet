@@ -39,6 +39,13 @@ spec fn is_kept_if_possible(earlier: [Band], first: Band, band: Band) -> Bool {
   }
 }
 
+// A row keeps its latest choice for as long as that holds and its first one doesn't. Otherwise it
+// has its first choice again, so nothing is ever chosen for the visitor.
+spec fn keeps_mend(earlier: [Band], first: Band, latest: Choice, band: Band) -> Bool {
+  stays = can_weave(earlier, latest) and not can_weave(earlier, first.choice)
+  band.choice == if stays { latest } else { first.choice }
+}
+
 // However it came about, a carpet with all of its first choices is the first carpet.
 pub proof fn first_choices_give_first_carpet(carpet: Carpet) {
   claim if every row, band in carpet.bands { band.choice == carpet.first.bands[row].choice } {
@@ -54,8 +61,7 @@ pub fn Carpet.new(take first: Life) -> Carpet {
 
 // One row at a time, since putting another back could alter a band that's earlier than this one.
 pub fn Carpet.can_unpick(self, row: Size) -> Bool {
-  claim result
-    == (row < early_rows and row < @bands.size and (@unpicked is none or @unpicked == row))
+  claim result == (row < 6 and row < @bands.size and (@unpicked is none or @unpicked == row))
 
   row < min(early_rows, @bands.size) and (@unpicked else row) == row
 }
@@ -91,6 +97,13 @@ pub fn Carpet.restore(edit self) {
 
 // A row can be mended if its first choice no longer holds. That includes one that's been mended.
 pub fn Carpet.can_mend(self, row: Size) -> Bool {
+  // No hole is beyond mending, and no event that's kept can be thrown away as if it were one.
+  claim result
+    == (row < @bands.size
+      and row != @unpicked
+      and (not @bands[row].holds() or @bands[row].choice != @first.bands[row].choice))
+  claim if result { @unpicked is some(unpicked) and row > unpicked }
+
   row < @bands.size and row != @unpicked and not can_weave(@bands[..row], @first.bands[row].choice)
 }
 
@@ -102,6 +115,11 @@ pub fn Carpet.mend(edit self, row: Size, choice: Choice) -> Bool {
   }
 
   claim @first == old @first and @unpicked == old @unpicked
+  claim if result {
+    every later in row + 1..@bands.size {
+      keeps_mend(@bands[..later], @first.bands[later], (old @bands)[later].choice, @bands[later])
+    }
+  }
 
   if not @can_mend(row) or not can_weave(@bands[..row], choice) { return false }
   @bands = changed(@first, @bands, row, choice)
@@ -119,7 +137,7 @@ fn changed(first: Life, bands: [Band], row: Size, choice: Choice) -> List<Band> 
   }
 
   claim every later in row + 1..result.size {
-    result[later].choice == first.bands[later].choice or result[later].choice == bands[later].choice
+    keeps_mend(result[..later], first.bands[later], bands[later].choice, result[later])
   }
 
   claim if bands == first.bands and choice == bands[row].choice { result == first.bands }
@@ -138,6 +156,7 @@ fn follow(earlier: [Band], first: Band, latest: Choice) -> Band {
   proved require is_well_formed(first)
   claim is_sound(earlier, result) and is_kept_if_possible(earlier, first, result)
   claim if first.holds() and is_sound(earlier, first) { result == first }
+  claim keeps_mend(earlier, first, latest, result)
 
   again = reweave(earlier, first)
   if not again.holds() and can_weave(earlier, latest) { weave(earlier, latest) } else { again }
