@@ -2,6 +2,7 @@
 // left, which is the order that they're tied in.
 import ./bands { Band }
 import ./carpet { Carpet, first_choices_give_first_carpet }
+import ./choices { Choice }
 import ./codes { option_number }
 import ./dyes { Dye }
 import ./figures { Figure }
@@ -37,10 +38,26 @@ pub fn place_of_gift(at: Int) -> Int { places - 1 - at }
 
 pub fn ground(row: Size, option: Size) -> Dye { grounds[row % 2][option] }
 
+// How many knots lie below a row.
+pub spec fn start_of(row: Int) -> Int { (border + row * band_height) * width }
+
 // The knots depend on nothing but the bands, and each band's on nothing but that band.
 pub fn chart(bands: [Band]) -> Knots {
+  claim result.size == width * height and result[..start_of(0)] == end_knots(0)
+  claim every row, band in bands {
+    result[start_of(row)..start_of(row + 1)] == band_knots(row, band)
+  }
+
   var knots = end_knots(0)
-  for row, band in bands { knots.append(band_knots(row, band)) }
+  for row, band in bands {
+    invariant row <= row_count
+    invariant knots.size == start_of(row) and knots[..start_of(0)] == end_knots(0)
+    invariant every done in 0..row {
+      knots[start_of(done)..start_of(done + 1)] == band_knots(done, bands[done])
+    }
+
+    knots.append(band_knots(row, band))
+  }
 
   if bands.size == row_count { knots.append(end_knots(height - border)) }
   knots.grow_by(width * height - knots.size, none)
@@ -55,6 +72,35 @@ pub proof fn first_choices_give_first_knots(carpet: Carpet) {
   first_choices_give_first_carpet(carpet)
 }
 
+// Nothing calls this. It states, for the prover, that unpicking or mending a row leaves every knot
+// below it as it was, the border's too.
+pub fn change_leaves_earlier_knots(
+  carpet: Carpet,
+  row: Size,
+  choice: Choice,
+  is_mend: Bool,
+) -> ProofOnly<Bool> {
+  claim result
+
+  var changed = copy carpet
+  is_made = if is_mend { changed.mend(row, choice) } else { changed.unpick(row, choice) }
+  (before, after) = (chart(carpet.bands), chart(changed.bands))
+  proof if is_made { same_bands_give_same_knots(carpet.bands, changed.bands, row) }
+  proof_only(
+    if is_made { after[..start_of(row)] == before[..start_of(row)] } else { after == before }
+  )
+}
+
+// Two charts agree on every knot below the first row in which their bands differ.
+pub proof fn same_bands_give_same_knots(before: [Band], after: [Band], row: Size) {
+  require row <= before.size and row <= after.size and before[..row] == after[..row]
+  claim if chart(before) returns old_knots and chart(after) returns new_knots {
+    old_knots[..start_of(row)] == new_knots[..start_of(row)]
+  }
+
+  if row > 0 { same_bands_give_same_knots(before, after, row - 1) }
+}
+
 pub fn count_changed(before: Knots, after: Knots) -> Int {
   var count = 0
   for at, knot in before {
@@ -65,10 +111,14 @@ pub fn count_changed(before: Knots, after: Knots) -> Int {
 }
 
 fn end_knots(bottom: Int) -> Knots {
+  claim result.size == width * border
+
   List.filled_by(width * border, at => some(border_knot(at % width, bottom + at / width)))
 }
 
 fn band_knots(row: Size, band: Band) -> Knots {
+  claim result.size == width * band_height
+
   design = Design {
     ground: ground(row, option_number(row, band.choice)),
     occasion: figures.of_occasion(chapters[row].occasion),

@@ -1,4 +1,4 @@
-import ./samples { spelled }
+import ./samples { Pick, Row, lived, spelled }
 import ./things { Thing }
 
 const home_life = "aaaaaaaaaaaa"
@@ -42,6 +42,28 @@ test "a change leaves the knots of earlier rows, and of rows that hold, as they 
   expect rows_of(after, 0, 5) == rows_of(before, 0, 5)
   expect rows_of(after, 5, 6) != rows_of(before, 5, 6)
   expect rows_of(after, 6, 7) == rows_of(before, 6, 7)
+}
+
+test "any carpet shows each band's own figures, and an unpicking leaves the knots below it" (
+  picks: [Pick; 12],
+  row: Row,
+  pick: Pick,
+) {
+  var carpet = Carpet(lived(picks))
+  (early, before) = (row % 6, chart(carpet.bands))
+  _ = carpet.unpick(early, chapters[early].choices[pick])
+  after = chart(carpet.bands)
+  below = 117 * (9 + 15 * early)
+  expect after[..below] == before[..below]
+  expect (after == before) == (carpet.unpicked is none)
+  for later, band in carpet.bands {
+    if not band.holds() { continue }
+    for at, thread in band.threads {
+      expect thread is some(it) and shows(after, later, at, it.way.thing)
+    }
+
+    for at, gift in band.choice.gifts { expect shows(after, later, 2 - at, gift) }
+  }
 }
 
 test "the warp is bare only in holes, and above the last row woven" {

@@ -3,25 +3,11 @@
 import ./carpet { Carpet }
 import ./choices { Choice, Way }
 import ./codes
-import ./life { Life }
+import ./samples { Pick, Row, lived }
 import ./story { chapters, row_count }
 import ./things { Thing }
 
-type Row = Int where 0 <= it < 12
-type Pick = Int where 0 <= it < 3
 type Step = unpick(Row, Pick) | mend(Row, Pick) | restore
-
-// Takes the next choice along wherever the one that's picked is out of her reach.
-fn lived(picks: [Pick; 12]) -> Life {
-  var life = Life()
-  for row, pick in picks {
-    for offset in 0..3 {
-      if life.add(chapters[row].choices[(pick + offset) % 3]) { break }
-    }
-  }
-
-  life
-}
 
 // Returns the ways that she'd take, or none if she can't make the choice.
 fn ways_for(choice: Choice, owned: Set<Thing>, usual: [Way]) -> List<Way>? {
