@@ -1,8 +1,9 @@
 // What became of each row after an unpicking, and how much would have happened anyway.
 import ./bands { Band, can_weave, has, source }
 import ./carpet { Carpet, early_rows }
+import ./choices { Choice }
 import ./life { Life }
-import ./story { chapters }
+import ./story { chapters, row_count }
 import ./things { Thing }
 
 pub table Fate | label: Str               | is_kept: Bool = false {
@@ -99,6 +100,12 @@ pub fn threads_from(bands: [Band], row: Size) -> Int {
 pub data Odds { kept: Int = 0, out_of: Int = 0 }
 
 pub fn odds(first: Life) -> List<Odds> {
+  claim result.size == first.bands.size
+  claim every row, it in result {
+    it.out_of == other_lives(first).count(carpet => is_unpicked_before(carpet, row))
+      and it.kept == other_lives(first).count(carpet => happens_anyway(carpet, row))
+  }
+
   var all = List.filled(first.bands.size, Odds {})
   for carpet in other_lives(first) {
     for row, it in fates(carpet) {
@@ -111,10 +118,57 @@ pub fn odds(first: Life) -> List<Odds> {
   all
 }
 
+spec fn is_unpicked_before(carpet: Carpet, row: Int) -> Bool {
+  carpet.unpicked is some(unpicked) and unpicked < row < carpet.bands.size
+}
+
+spec fn happens_anyway(carpet: Carpet, row: Int) -> Bool {
+  is_unpicked_before(carpet, row) and can_weave(carpet.bands[..row], carpet.first.bands[row].choice)
+}
+
+// The row that a carpet has unpicked, and the choice that's there now.
+spec fn unpicking(carpet: Carpet) -> (Int, Choice)? {
+  row = try carpet.unpicked
+  (row, carpet.bands[row].choice)
+}
+
+// The ways to unpick a row, which are any of these choices that she could have made and didn't.
+spec fn unpickings(first: Life, row: Int, choices: [Choice]) -> [(Int, Choice)?] {
+  require 0 <= row < first.bands.size
+
+  choices
+    .filter(choice => choice != first.bands[row].choice and can_weave(first.bands[..row], choice))
+    .map(choice => some((row, choice)))
+}
+
+spec fn unpickings_below(first: Life, rows: Int) -> [(Int, Choice)?] {
+  require rows <= first.bands.size and rows <= row_count
+
+  if rows <= 0 { return [] }
+  unpickings_below(first, rows - 1) + unpickings(first, rows - 1, chapters[rows - 1].choices)
+}
+
+spec fn is_unmended(carpet: Carpet) -> Bool {
+  every row, band in carpet.bands {
+    row == carpet.unpicked or band.choice == carpet.first.bands[row].choice
+  }
+}
+
+// There's one carpet for each way to unpick one of the first six rows, with nothing mended.
 fn other_lives(first: Life) -> List<Carpet> {
+  claim result.map(unpicking) == unpickings_below(first, min(6, first.bands.size))
+  claim every carpet in result { carpet.first == first and is_unmended(carpet) }
+
   var carpets = List<Carpet>()
   for row in 0..min(early_rows, first.bands.size) {
-    for choice in chapters[row].choices {
+    invariant carpets.map(unpicking) == unpickings_below(first, row)
+    invariant every carpet in carpets { carpet.first == first and is_unmended(carpet) }
+
+    for at, choice in chapters[row].choices {
+      invariant carpets.map(unpicking)
+        == unpickings_below(first, row) + unpickings(first, row, chapters[row].choices[..at])
+      invariant every carpet in carpets { carpet.first == first and is_unmended(carpet) }
+
       var carpet = Carpet(first)
       if carpet.unpick(row, choice) and carpet.unpicked is not none { carpets.push(carpet) }
     }

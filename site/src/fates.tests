@@ -44,3 +44,13 @@ test "the odds count every other choice that she could have made before a row" {
   // She can't marry Aram after the goats, or with only the lute for a dowry.
   expect all[3] == Odds { kept: 4, out_of: 6 }
 }
+
+test "the odds of the later rows count the sixth row too, and no row after it" {
+  all = odds(spelled(home_life, home_life).first)
+
+  // Each of the first five rows has two other choices. In the sixth she can't afford a workshop.
+  expect all.map(it => it.out_of) == [0, 2, 4, 6, 8, 10, 11, 11, 11, 11, 11, 11]
+
+  // The flood finds her ready only after the school, the bracelet, Mother's sickbed or the sheep.
+  expect all[7] == Odds { kept: 4, out_of: 11 }
+}

@@ -3,6 +3,7 @@
 import ./carpet { Carpet }
 import ./choices { Choice, Way }
 import ./codes
+import ./fates { Odds, odds }
 import ./samples { Pick, Row, lived }
 import ./story { chapters, row_count }
 import ./things { Thing }
@@ -83,4 +84,40 @@ test "after any unpicking, mending from the bottom up makes the carpet whole" (
     expect carpet.bands.all(band => band.holds())
     expect carpet.bands[..row] == start.bands[..row]
   }
+}
+
+// The ways that she'd take in each row, or none for a hole, given those of an earlier life.
+fn ways_through(choices: [Choice], usual: [List<Way>?]) -> List<List<Way>?> {
+  var owned = Set<Thing>(), taken = List<List<Way>?>()
+  for row, choice in choices {
+    taken.push(ways_for(choice, owned, usual[row] else []))
+    for way in taken[row] else continue {
+      if way.is_spent { _ = owned.swap_remove(way.thing) }
+    }
+
+    for gift in choice.gifts { _ = owned.add(gift) }
+  }
+
+  taken
+}
+
+test "the odds of any life are those of trying each other choice in the model" (picks: [Pick; 12]) {
+  life = lived(picks)
+  choices = life.bands.map(band => band.choice)
+  usual = ways_through(choices, List.filled(12, none))
+  var expected = List.filled(12, Odds {})
+  for row in 0..6 {
+    for choice in chapters[row].choices {
+      var other = copy choices
+      other[row] = choice
+      taken = ways_through(other, usual)
+      if choice == choices[row] or taken[row] is none { continue }
+      for later in row + 1..12 {
+        expected[later].out_of += 1
+        if taken[later] is not none { expected[later].kept += 1 }
+      }
+    }
+  }
+
+  expect odds(life) == expected
 }

@@ -113,6 +113,13 @@ test "a row says how often it would happen anyway, and Escape closes it" {
   expect tab.texts(css("#heading")) == ["The carpet is finished"]
 }
 
+test "the odds of a late row count each of the six early ones" {
+  tab = open_tab("/?life=aaaaaaaaaaaa")
+  tab.click(css("#row-7"))
+  expect tab.texts(css(".odds"))
+    == ["Of the 11 ways to unpick an earlier row, 4 leave this standing."]
+}
+
 test "mending the last hole makes the carpet whole, and compares the two lives" {
   tab = unpick("Run away to the city", "Marry the beekeeper")
   expect tab.texts(css("#detail")) == ["At 29 · A hole: Open a workshop"]
