@@ -1,4 +1,6 @@
 import test_tabs { BrowserTab, TestColor, css, open_blank_tab, open_tab, wait }
+import ./chart
+import ./samples { spelled }
 
 with test_tabs
 
@@ -41,6 +43,42 @@ fn swatches(tab: BrowserTab, rows: Int) -> List<TestColor> {
   }
 
   colors
+}
+
+// Reads a knot from every line of the canvas, going across as it goes up, and returns the lines
+// where it isn't the chart's.
+fn lines_unlike_chart(tab: BrowserTab, code: Str) -> List<Int> {
+  knots = chart.chart(spelled("aaaaaaaaaaaa", code).bands)
+  size = tab.bounding_box(css("#knots")).width / 153.0
+  var unlike = List<Int>()
+  for line in 0..198 {
+    x = line * 29 % 117
+    seen = tab.color_at(css("#knots"), (F64(32 + x) + 0.4) * size, (F64(207 - line) + 0.4) * size)
+    is_like = match knots[line * 117 + x] {
+      some(dye) => is_dyed(seen, dye.red, dye.green, dye.blue)
+      none => seen.a == 0
+    }
+
+    if not is_like { unlike.push(line) }
+  }
+
+  unlike
+}
+
+test "every line of the canvas follows the chart, through an unpicking, a mend and a restoring" {
+  set_time_limit(120s)
+  tab = open_woven(home_life)
+  expect lines_unlike_chart(tab, "aaaaaaaaaaaa") == []
+  tab.click(css("#row-5"))
+  for (step, code) in [
+    ("Walk with the pilgrims", "aaaaaca-aaaa"),
+    ("Dig out and begin again", "aaaaacacaaaa"),
+    ("Put the first choice back", "aaaaaaaaaaaa"),
+  ] {
+    tab.click(step)
+    wait(weaving_time)
+    expect lines_unlike_chart(tab, code) == []
+  }
 }
 
 test "the carpet is woven from the bottom up" {
