@@ -1,0 +1,95 @@
+// Plays the page by its buttons, and reads back what it says of every row. What it should say is
+// worked out here from the two carpets' threads, without the code that finds substitutes.
+import test_tabs { BrowserTab, css, open_blank_tab }
+import ./carpet { Carpet }
+import ./codes { spell }
+import ./samples { spelled }
+import ./story { chapters }
+
+with test_tabs
+
+// The names of what stands in and what it stands in for, in a row whose event is the first one's.
+fn swaps(carpet: Carpet, row: Size) -> List<(Text, Text)> {
+  (first, band) = (carpet.first.bands[row], carpet.bands[row])
+  var pairs = List<(Text, Text)>()
+  if band.choice != first.choice { return pairs }
+  for at, thread in band.threads {
+    now = thread else continue
+    was = first.threads[at] else panic("the first life has no holes")
+    if now.way.thing != was.way.thing { pairs.push((now.way.thing.label, was.way.thing.label)) }
+  }
+
+  pairs
+}
+
+fn expected_note(carpet: Carpet, row: Size) -> List<Text> {
+  if row < (carpet.unpicked else 12) { return [] }
+  if row == carpet.unpicked { return ["rewoven"] }
+  if carpet.bands[row].threads.has(none) { return ["a hole"] }
+  if carpet.bands[row].choice != carpet.first.bands[row].choice { return ["mended"] }
+  if swaps(carpet, row).is_empty() { return ["held"] }
+  [swaps(carpet, row).map(((found, lost)) => "{found} for {lost}").join(", ")]
+}
+
+fn expect_page_tells(tab: BrowserTab, carpet: Carpet) {
+  notes = List.filled_by(12, row => expected_note(carpet, row)).flat_map(note => note)
+  expect tab.texts(css(".rows .note")) == notes
+  expect tab.texts(css(".rows .title")) == carpet.bands.map(band => band.choice.title)
+  later = notes[1..]
+  kept = later.count(note => note != "a hole" and note != "mended")
+  expect tab.texts(css("#heading"))
+    == ["{kept} of the {later.size} later rows would have happened anyway"]
+
+  var sung = List<Text>()
+  for row, band in carpet.bands {
+    tab.click(css("#row-{row}"))
+    names = band.threads.filter_map(thread => thread.map(it => Text(it.way.thing.label)))
+    expect tab.texts(css(".leaning .chip-of")) == names
+    expect tab.texts(css(".leaning mark"))
+      == swaps(carpet, row).map(((_, lost)) => "in place of {lost}")
+    if band.threads.has(none) { continue }
+    expect tab.texts(css(".detail .verse b")).map(name => name.lower_ascii())
+      == names.map(name => name.lower_ascii())
+    for (found, lost) in swaps(carpet, row) { sung.push("With {found} in place of {lost}.") }
+  }
+
+  tab.click("Song")
+  expect tab.texts(css(".difference")).filter(words => words.starts_with("With ")) == sung
+  tab.click("Close the song")
+}
+
+// Makes a change on the page, and sees that it says the same as before of each earlier row.
+fn rework(tab: BrowserTab, row: Size, title: Str) {
+  before = tab.texts(css(".rows button"))
+  tab.click(css("#row-{row}"))
+  tab.click(title)
+  expect tab.texts(css(".rows button"))[..row] == before[..row]
+}
+
+// Each play is a first life, then an unpicking and any mends, as a row and the option chosen there.
+const plays: List<(Text, List<(Size, Size)>)> = [
+  ("aaaaaaaaaaaa", [(0, 2)]),  // The row at 35 has two substitutes.
+  ("aaaaaaaaaaaa", [(2, 1)]),  // The row at 56 has one, and is a hole all the same.
+  ("aaaaaaaaaaaa", [(0, 1), (4, 1), (2, 1)]),  // A higher hole is mended before a lower one.
+  ("aaabbbaacbac", [(1, 2), (10, 1), (5, 2)]),  // The second mend changes what the first leans on.
+]
+
+test "whatever is unpicked and mended, the page tells each row's fate and names each substitute" {
+  set_time_limit(120s)
+  (life, steps) = plays[each(0..plays.size)]
+  var carpet = spelled(life, life)
+  tab = open_blank_tab()
+  tab.set_reduced_motion(true)
+  tab.visit("/?life={life}")
+  first_rows = tab.texts(css(".rows button"))
+  for at, (row, option) in steps {
+    choice = chapters[row].choices[option]
+    expect if at == 0 { carpet.unpick(row, choice) } else { carpet.mend(row, choice) }
+    rework(tab, row, choice.title)
+    expect tab.address() == "/?life={life}&then={spell(carpet.bands)}"
+  }
+
+  expect_page_tells(tab, carpet)
+  tab.click("Put the first choice back")
+  expect tab.address() == "/?life={life}" and tab.texts(css(".rows button")) == first_rows
+}
