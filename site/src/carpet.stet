@@ -18,6 +18,8 @@ pub type Carpet {
   claim every row, band in @bands {
     row == @unpicked or is_kept_if_possible(@bands[..row], @first.bands[row], band)
   }
+  // A band's threads don't depend on the order of the mends, which a link doesn't record.
+  claim every row, band in @bands { is_settled(@bands[..row], @first.bands[row], band) }
   // The unpicked row is an early one, it really is changed, and the rows before it are not.
   claim match @unpicked {
     some(row) => row < early_rows
@@ -39,6 +41,15 @@ spec fn is_kept_if_possible(earlier: [Band], first: Band, band: Band) -> Bool {
   }
 }
 
+// The first event is rewoven from its first threads, and any other is woven afresh.
+spec fn is_settled(earlier: [Band], first: Band, band: Band) -> Bool {
+  if band.choice == first.choice {
+    is_well_formed(first) and band == reweave(earlier, first)
+  } else {
+    band == weave(earlier, band.choice)
+  }
+}
+
 // A row keeps its latest choice for as long as that holds and its first one doesn't. Otherwise it
 // has its first choice again, so nothing is ever chosen for the visitor.
 spec fn keeps_mend(earlier: [Band], first: Band, latest: Choice, band: Band) -> Bool {
@@ -51,6 +62,15 @@ pub proof fn first_choices_give_first_carpet(carpet: Carpet) {
   claim if every row, band in carpet.bands { band.choice == carpet.first.bands[row].choice } {
     carpet.bands == carpet.first.bands
   }
+}
+
+// Two visitors who come to the same choices have the same carpet, whatever each did on the way.
+pub proof fn same_choices_give_same_carpet(one: Carpet, other: Carpet) {
+  require one.first == other.first
+  require every row, band in one.bands { band.choice == other.bands[row].choice }
+  claim one == other
+
+  prove every rows in 0..=one.bands.size { one.bands[..rows] == other.bands[..rows] }
 }
 
 pub fn Carpet.new(take first: Life) -> Carpet {
@@ -134,6 +154,7 @@ fn changed(first: Life, bands: [Band], row: Size, choice: Choice) -> List<Band> 
   claim every later in row + 1..result.size {
     is_sound(result[..later], result[later])
       and is_kept_if_possible(result[..later], first.bands[later], result[later])
+      and is_settled(result[..later], first.bands[later], result[later])
   }
 
   claim every later in row + 1..result.size {
@@ -156,7 +177,7 @@ fn follow(earlier: [Band], first: Band, latest: Choice) -> Band {
   proved require is_well_formed(first)
   claim is_sound(earlier, result) and is_kept_if_possible(earlier, first, result)
   claim if first.holds() and is_sound(earlier, first) { result == first }
-  claim keeps_mend(earlier, first, latest, result)
+  claim keeps_mend(earlier, first, latest, result) and is_settled(earlier, first, result)
 
   again = reweave(earlier, first)
   if not again.holds() and can_weave(earlier, latest) { weave(earlier, latest) } else { again }

@@ -55,6 +55,20 @@ test "a mend stays while it holds, and opens again when it doesn't" {
   expect outline(carpet) == "GSH"
 }
 
+test "a mend leans on the same things, whether it was made before or after a lower one" {
+  var carpet = finished([gaining([:mare]), needing([:mare]), needing([:mare])])
+  expect carpet.unpick(0, gaining([:nana]))
+  var other = copy carpet
+  (lower, higher) = (gaining([:lute]), needing([:lute, :nana]))
+  expect carpet.mend(2, higher)
+  expect ends(carpet.bands[2]) == ["nana from 0"]
+  expect carpet.mend(1, lower)
+  expect ends(carpet.bands[2]) == ["lute from 1"]
+  expect other.mend(1, lower)
+  expect other.mend(2, higher)
+  expect other == carpet
+}
+
 test "only a row that no longer holds can be mended, and only with a choice that does" {
   var carpet = finished([gaining([:mare]), gaining([:lute]), needing([:mare])])
   expect not carpet.mend(2, gaining([:silver]))

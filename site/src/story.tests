@@ -13,6 +13,11 @@ test "each row has a choice that needs nothing, so any hole can be mended" {
   }
 }
 
+test "each row has three choices, for the letters of a link, and no two share a title" {
+  expect chapters.map(chapter => Int(chapter.choices.size)) == List.filled(12, 3)
+  expect Set.of(choices_in(chapters).map(choice => choice.title)).size == 36
+}
+
 test "no thing can meet two needs of one choice, so nothing is spent twice" {
   for choice in choices_in(chapters) {
     things = things_needed(choice)
