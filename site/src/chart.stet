@@ -102,6 +102,10 @@ pub proof fn same_bands_give_same_knots(before: [Band], after: [Band], row: Size
 }
 
 pub fn count_changed(before: Knots, after: Knots) -> Int {
+  require before.size == after.size
+  claim result == range_list(0, before.size).count(at => before[at] != after[at])
+  claim (result == 0) == (before == after)
+
   var count = 0
   for at, knot in before {
     if knot != after[at] { count += 1 }

@@ -88,6 +88,8 @@ pub proof fn substitutes_are_for_what_is_gone(carpet: Carpet, row: Size, swap: S
 
 // The things that she has after these bands.
 pub fn belongings(bands: [Band]) -> List<Thing> {
+  claim every thing: Thing { result.has(thing) == has(bands, thing) }
+
   Thing.all.filter(thing => source(bands, thing) is not none)
 }
 

@@ -1,4 +1,6 @@
-import ./samples { spelled }
+import ./carpet { Carpet }
+import ./samples { Pick, Row, lived, spelled }
+import ./story { chapters }
 
 fn needed_by(row: Int, code: Str) -> List<Strand> {
   carpet = spelled("aaaaaaaaaaaa", code)
@@ -22,4 +24,29 @@ test "only a substitute's strand is marked" {
 test "a hole has a loose end for what it lost" {
   expect needed_by(3, "ba----------").map(it => (it.thing, it.source is none))
     == [(:nana, true), (:mare, false)]
+}
+
+test "in any carpet, each need has one strand, which leads back to a figure of its thing" (
+  picks: [Pick; 12],
+  early: Row,
+  pick: Pick,
+) {
+  var carpet = Carpet(lived(picks))
+  _ = carpet.unpick(early % 6, chapters[early % 6].choices[pick])
+  all = strands(carpet.first.bands, carpet.bands)
+  for row, band in carpet.bands {
+    own = all.filter(strand => strand.need.row == row)
+    expect own.size == band.choice.needs.size
+    for at, strand in own {
+      was = (carpet.first.bands[row].threads.get(at) else none)?.way.thing
+      expect strand.need.place == at and strand.source?.row == band.threads[at]?.from
+      if strand.source is some(source) {
+        expect strand.thing == band.threads[at]?.way.thing
+        expect strand.thing == carpet.bands[source.row].choice.gifts[2 - source.place]
+        expect strand.is_substitute == (row != carpet.unpicked and strand.thing != was)
+      } else {
+        expect strand.thing == was and not strand.is_substitute
+      }
+    }
+  }
 }
