@@ -2,6 +2,7 @@
 // worked out here from the two carpets' threads, without the code that finds substitutes.
 import test_tabs { BrowserTab, css, open_blank_tab }
 import ./carpet { Carpet }
+import ./chart { chart }
 import ./codes { spell }
 import ./samples { spelled }
 import ./story { chapters }
@@ -31,6 +32,11 @@ fn expected_note(carpet: Carpet, row: Size) -> List<Text> {
   [swaps(carpet, row).map(((found, lost)) => "{found} for {lost}").join(", ")]
 }
 
+// A name has a capital where it begins a line, so these are in lower case.
+fn names_in(tab: BrowserTab, part: Str) -> List<Text> {
+  tab.texts(css("{part} .verse b")).map(name => name.lower_ascii())
+}
+
 fn expect_page_tells(tab: BrowserTab, carpet: Carpet) {
   notes = List.filled_by(12, row => expected_note(carpet, row)).flat_map(note => note)
   expect tab.texts(css(".rows .note")) == notes
@@ -39,8 +45,12 @@ fn expect_page_tells(tab: BrowserTab, carpet: Carpet) {
   kept = later.count(note => note != "a hole" and note != "mended")
   expect tab.texts(css("#heading"))
     == ["{kept} of the {later.size} later rows would have happened anyway"]
+  (before, after) = (chart(carpet.first.bands), chart(carpet.bands))
+  changed = List.filled_by(117 * 198, at => before[at] != after[at]).count(it => it)
+  expect tab.texts(css(".knots"))
+    == ["{changed.with_commas()} of its 23,166 knots differ from the first weaving."]
 
-  var sung = List<Text>()
+  var sung = List<Text>(), differences = List<Text>()
   for row, band in carpet.bands {
     tab.click(css("#row-{row}"))
     names = band.threads.filter_map(thread => thread.map(it => Text(it.way.thing.label)))
@@ -48,13 +58,14 @@ fn expect_page_tells(tab: BrowserTab, carpet: Carpet) {
     expect tab.texts(css(".leaning mark"))
       == swaps(carpet, row).map(((_, lost)) => "in place of {lost}")
     if band.threads.has(none) { continue }
-    expect tab.texts(css(".detail .verse b")).map(name => name.lower_ascii())
-      == names.map(name => name.lower_ascii())
-    for (found, lost) in swaps(carpet, row) { sung.push("With {found} in place of {lost}.") }
+    expect names_in(tab, ".detail") == names.map(name => name.lower_ascii())
+    sung.append(names)
+    for (found, lost) in swaps(carpet, row) { differences.push("With {found} in place of {lost}.") }
   }
 
   tab.click("Song")
-  expect tab.texts(css(".difference")).filter(words => words.starts_with("With ")) == sung
+  expect names_in(tab, ".song") == sung.map(name => name.lower_ascii())
+  expect tab.texts(css(".difference")).filter(words => words.starts_with("With ")) == differences
   tab.click("Close the song")
 }
 

@@ -1,9 +1,14 @@
-import ./samples { spelled }
+import ./samples { gaining, spelled, spending, woven }
 
 test "a loss is put down to a sale if there was one" {
   bands = spelled("aaaaaaaaaaaa", "aaaaaaaaaaaa").bands
   expect loss(bands[..5], :mare) == "She gave up the mare at 19."
   expect loss(bands[..5], :lute) == "She has come this far without the lute."
+}
+
+test "a thing that was given up twice was lost the second time" {
+  bands = woven([gaining([:silver]), spending([:silver]), gaining([:silver]), spending([:silver])])
+  expect loss(bands, :silver) == "She gave up the silver at 19."
 }
 
 test "her last words follow how much had to change" {
@@ -29,3 +34,6 @@ expect counted(:hole, 2) == "2 holes"
 
 expect likelihood(Odds { kept: 1, out_of: 4 })
   == "Of the 4 ways to unpick an earlier row, 1 leaves this standing."
+
+expect likelihood(Odds { kept: 10, out_of: 11 })
+  == "Of the 11 ways to unpick an earlier row, 10 leave this standing."

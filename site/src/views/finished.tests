@@ -74,6 +74,19 @@ test "a row with no substitute is a hole, and says what it lacks" {
   ]
 }
 
+test "a hole shows the verse that's lost, and says when she gave up what it lacks" {
+  // With the bracelet spent on the dyer, she has no dowry.
+  tab = open_tab("/?life=abaacccccccc&then=bba-cccccccc")
+  tab.click(css("#row-3"))
+  expect tab.texts(css(".verse b")) == ["Nana", "the bracelet"]
+  expect tab.texts(css(".leaning")) == [
+    "A go-between: Anush in place of Nana, from when she was 15",
+    "She gave up the bracelet at 15. She lacks a dowry: the loom, the bracelet or the mare.",
+  ]
+  tab.click(css("#row-0"))
+  expect tab.is_visible("In the first carpet, this row was “Sit at Nana’s loom”.")
+}
+
 test "only an early row can be unpicked, and only one at a time" {
   tab = open_tab("/")
   tab.click(css("#row-6"))

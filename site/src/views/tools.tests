@@ -35,6 +35,18 @@ test "the picture is saved as a PNG" {
   expect (file.body.be32(16), file.body.be32(20)) == (some(1410), some(2300))
 }
 
+test "the picture has the carpet's last row too" {
+  set_time_limit(120s)
+  tab = open_tab("/")
+  for at, life in ["aaaaaaaaaaaa", "aaaaaaaaaaac"] {
+    tab.visit("/?life={life}")
+    tab.click("Picture")
+    expect becomes_true(10s, () => tab.downloads().size == at + 1)
+  }
+
+  expect tab.downloads()[0].body != tab.downloads()[1].body
+}
+
 test "a new life clears the loom, and Back brings the last carpet back" {
   tab = open_tab(rewoven)
   tab.double_click("New life")

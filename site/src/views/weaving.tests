@@ -28,6 +28,14 @@ test "a choice that she can't make is closed, and says what's lacking" {
     == ["She lacks a way to win her over: fine knotting, reading or the bracelet."]
 }
 
+test "a choice with two needs says what meets each, or that nothing does" {
+  tab = weave(["Sit at Nana’s loom", "Ask for the cracked lute", "Learn from the dyer"])
+  expect tab.texts(css("#option-0 .term"))[..2] == [
+    "A go-between: Nana (Leyla, Davit or Anush would also do)",
+    "She lacks a dowry: the loom, the bracelet or the mare.",
+  ]
+}
+
 test "a choice says what it will cost, and that leaves her belongings until it's taken back" {
   tab = weave(["Follow the goats", "Bargain for a bracelet"])
   expect tab.texts(css("#option-0 .term"))[0]
