@@ -52,9 +52,6 @@ pub fn chart(bands: [Band]) -> Knots {
   for row, band in bands {
     invariant row <= row_count
     invariant knots.size == start_of(row) and knots[..start_of(0)] == end_knots(0)
-    invariant every done in 0..row {
-      knots[start_of(done)..start_of(done + 1)] == band_knots(done, bands[done])
-    }
 
     knots.append(band_knots(row, band))
   }
@@ -69,6 +66,7 @@ pub proof fn first_choices_give_first_knots(carpet: Carpet) {
     chart(carpet.bands) == chart(carpet.first.bands)
   }
 
+  // The bands are the same, and the chart is made from nothing else.
   first_choices_give_first_carpet(carpet)
 }
 

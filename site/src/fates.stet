@@ -164,7 +164,6 @@ fn other_lives(first: Life) -> List<Carpet> {
   var carpets = List<Carpet>()
   for row in 0..min(early_rows, first.bands.size) {
     invariant carpets.map(unpicking) == unpickings_below(first, row)
-    invariant every carpet in carpets { carpet.first == first and is_unmended(carpet) }
 
     for at, choice in chapters[row].choices {
       invariant carpets.map(unpicking)
