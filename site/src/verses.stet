@@ -12,7 +12,7 @@ pub fn verse(band: Band) -> List<Line> {
     if thread is some(it) { result.any(line => line.named == it.way.thing) }
   }
 
-  // She never sings of a thing that the band doesn't lean on, such as one that she has lost.
+  // No line is about a thing that the band doesn't lean on, such as one that she has lost.
   claim every line in result {
     if line.named is some(thing) { band.threads.any(thread => thread?.way.thing == thing) }
   }
