@@ -87,6 +87,13 @@ test "a hole shows the verse that's lost, and says when she gave up what it lack
   expect tab.is_visible("In the first carpet, this row was “Sit at Nana’s loom”.")
 }
 
+test "a hole doesn't say that she gave up what it would have cost" {
+  // There's no wedding, so the mare isn't sold for its dowry.
+  tab = open_tab("/?life=aaaaaaaaaaaa&then=ba----------")
+  tab.click(css("#row-3"))
+  expect tab.texts(css(".leaning"))[1] == "A dowry: the mare, from when she was 11"
+}
+
 test "only an early row can be unpicked, and only one at a time" {
   tab = open_tab("/")
   tab.click(css("#row-6"))
