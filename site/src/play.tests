@@ -4,6 +4,7 @@ import test_tabs { BrowserTab, css, open_blank_tab }
 import ./carpet { Carpet }
 import ./chart { chart }
 import ./codes { spell }
+import ./fates { belongings }
 import ./samples { spelled }
 import ./story { chapters }
 
@@ -32,6 +33,12 @@ fn expected_note(carpet: Carpet, row: Size) -> List<Text> {
   [swaps(carpet, row).map(((found, lost)) => "{found} for {lost}").join(", ")]
 }
 
+// The things that she has before a row, and doesn't have after it.
+fn parted_with(carpet: Carpet, row: Size) -> List<Text> {
+  after = belongings(carpet.bands[..row + 1])
+  belongings(carpet.bands[..row]).filter(thing => not after.has(thing)).map(it => Text(it.label))
+}
+
 // A name has a capital where it begins a line, so these are in lower case.
 fn names_in(tab: BrowserTab, part: Str) -> List<Text> {
   tab.texts(css("{part} .verse b")).map(name => name.lower_ascii())
@@ -57,6 +64,7 @@ fn expect_page_tells(tab: BrowserTab, carpet: Carpet) {
     expect tab.texts(css(".leaning .chip-of")) == names
     expect tab.texts(css(".leaning mark"))
       == swaps(carpet, row).map(((_, lost)) => "in place of {lost}")
+    expect tab.texts(css(".leaning:has(.cost) .chip-of")) == parted_with(carpet, row)
     if band.threads.has(none) { continue }
     expect names_in(tab, ".detail") == names.map(name => name.lower_ascii())
     sung.append(names)
