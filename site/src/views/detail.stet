@@ -61,7 +61,7 @@ view Leaning(earlier: [Band], band: Band, first: Band, at: Size) {
         <mark>" in place of {swap.lost.label}"</mark>
       }
       ", from when she was {chapters[thread.from].age}"
-      if thread.way.is_spent { ", " <em class="cost">"given up"</em> }
+      if band.spends(thread.way.thing) { ", " <em class="cost">"given up"</em> }
     } else {
       <span class="lack">
         if first.threads[at] is some(lost) { "{telling.loss(earlier, lost.way.thing)} " }
