@@ -87,6 +87,15 @@ test "a hole shows the verse that's lost, and says when she gave up what it lack
   expect tab.is_visible("In the first carpet, this row was “Sit at Nana’s loom”.")
 }
 
+test "a hole says so when a substitute that would have saved it was given up earlier" {
+  // With no house, the silver goes on the baby at 29. At 56 it would have stood in for the house.
+  tab = open_tab("/?life=aaabaaccaabc&then=aaabcacca-bc")
+  tab.click(css("#row-9"))
+  expect tab.texts(css(".leaning"))[0]
+    == "She has come this far without the house. She gave up the silver at 29. "
+      + "She lacks a place to meet: the house, the orchard or the silver."
+}
+
 test "a hole doesn't say that she gave up what it would have cost" {
   // There's no wedding, so the mare isn't sold for its dowry.
   tab = open_tab("/?life=aaaaaaaaaaaa&then=ba----------")
