@@ -1,5 +1,5 @@
 // The sentences that explain a row, apart from her verses.
-import ./bands { Band, source }
+import ./bands { Band, can_meet, source }
 import ./carpet { Carpet }
 import ./choices { Need }
 import ./fates { Fate, Odds, Substitute, fate, fates, stands_in, substitutes }
@@ -11,8 +11,24 @@ pub fn lack(need: Need) -> Text {
   "She lacks {need.label}: {listed(need.ways.map(way => Text(way.thing.label)), "or")}."
 }
 
-// Explains why she doesn't have a thing that the first life leaned on.
-pub fn loss(earlier: [Band], thing: Thing) -> Text {
+// Explains why nothing meets a need, which `usual` met in the first life.
+pub fn shortfall(earlier: [Band], need: Need, usual: Thing?) -> Text {
+  require not can_meet(earlier, need)
+
+  // Whatever would have met the need, if she had kept it, is said to have been given up.
+  claim every way in need.ways {
+    if earlier.any(band => band.spends(way.thing)) {
+      result.contains("She gave up {way.thing.label} at ")
+    }
+  }
+
+  var words = ""
+  if usual is some(thing) { words.add("{loss(earlier, thing)} ") }
+  words + lack(need)
+}
+
+// Explains why she doesn't have a thing.
+fn loss(earlier: [Band], thing: Thing) -> Text {
   require source(earlier, thing) is none
 
   match earlier.find_last_where(band => band.spends(thing)) {

@@ -63,10 +63,7 @@ view Leaning(earlier: [Band], band: Band, first: Band, at: Size) {
       ", from when she was {chapters[thread.from].age}"
       if band.spends(thread.way.thing) { ", " <em class="cost">"given up"</em> }
     } else {
-      <span class="lack">
-        if first.threads[at] is some(lost) { "{telling.loss(earlier, lost.way.thing)} " }
-        {telling.lack(need)}
-      </span>
+      <span class="lack">{telling.shortfall(earlier, need, first.threads[at]?.way.thing)}</span>
     }
   </p>
 }
