@@ -23,7 +23,12 @@ pub fn shortfall(earlier: [Band], need: Need, usual: Thing?) -> Text {
   }
 
   var words = ""
-  if usual is some(thing) { words.add("{loss(earlier, thing)} ") }
+  for way in need.ways {
+    if way.thing == usual or earlier.any(band => band.spends(way.thing)) {
+      words.add("{loss(earlier, way.thing)} ")
+    }
+  }
+
   words + lack(need)
 }
 
