@@ -220,6 +220,14 @@ test "a row where she had no other choice says so" {
   expect tab.is_visible("Unpick it, and choose again")
 }
 
+test "a mend that has no other way says so" {
+  // After the goats, she can neither marry nor run away.
+  tab = open_tab("/?life=aaaaaaaaaaaa&then=ba-c-a-aaaaa")
+  tab.click(css("#row-3"))
+  expect tab.count(css(".option:enabled")) == 0
+  expect tab.texts(css(".eyebrow")).last() == "Nothing else was open to her then"
+}
+
 test "the strip and the count of knots follow an unpicking" {
   // Only the first row changes. Its ground is 13 lines of 99 knots, less its medallion and figures.
   tab = open_tab("/?life=cccccccccccc&then=accccccccccc")
