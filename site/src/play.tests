@@ -44,6 +44,10 @@ fn names_in(tab: BrowserTab, part: Str) -> List<Text> {
   tab.texts(css("{part} .verse b")).map(name => name.lower_ascii())
 }
 
+fn is_choice_invited(tab: BrowserTab) -> Bool {
+  tab.texts(css(".eyebrow")).any(words => words.starts_with("Unpick") or words.starts_with("Mend"))
+}
+
 fn expect_page_tells(tab: BrowserTab, carpet: Carpet) {
   notes = List.filled_by(12, row => expected_note(carpet, row)).flat_map(note => note)
   expect tab.texts(css(".rows .note")) == notes
@@ -65,6 +69,7 @@ fn expect_page_tells(tab: BrowserTab, carpet: Carpet) {
     expect tab.texts(css(".leaning mark"))
       == swaps(carpet, row).map(((_, lost)) => "in place of {lost}")
     expect tab.texts(css(".leaning:has(.cost) .chip-of")) == parted_with(carpet, row)
+    expect is_choice_invited(tab) == (tab.count(css(".option:enabled")) > 0)
     if band.threads.has(none) { continue }
     expect names_in(tab, ".detail") == names.map(name => name.lower_ascii())
     sung.append(names)
@@ -89,6 +94,7 @@ fn rework(tab: BrowserTab, row: Size, title: Str) {
 const plays: List<(Text, List<(Size, Size)>)> = [
   ("aaaaaaaaaaaa", [(0, 2)]),  // The row at 35 has two substitutes.
   ("aaaaaaaaaaaa", [(2, 1)]),  // The row at 56 has one, and is a hole all the same.
+  ("aaaaaaaaaaaa", [(0, 1), (3, 2)]),  // The mend is the only one that's open to her.
   ("aaaaaaaaaaaa", [(0, 1), (4, 1), (2, 1)]),  // A higher hole is mended before a lower one.
   ("aaabbbaacbac", [(1, 2), (10, 1), (5, 2)]),  // The second mend changes what the first leans on.
 ]
