@@ -69,22 +69,29 @@ view Leaning(earlier: [Band], band: Band, first: Band, at: Size) {
 }
 
 view Alternatives(carpet: Carpet, row: Size) {
-  woven = option_number(row, carpet.bands[row].choice)
+  (earlier, band) = (carpet.bands[..row], carpet.bands[row])
+  is_unpicking = carpet.can_unpick(row)
 
   <section>
-    if carpet.can_unpick(row) {
-      open = chapters[row].choices.count(choice => can_weave(carpet.bands[..row], choice))
+    if is_unpicking or carpet.can_mend(row) {
+      others = chapters[row].choices.filter(choice => choice != band.choice)
       <h3 class="eyebrow">
-        if open > 1 { "Unpick it, and choose again" } else { "Nothing else was open to her then" }
+        if not others.any(choice => can_weave(earlier, choice)) {
+          "Nothing else was open to her then"
+        } else if is_unpicking {
+          "Unpick it, and choose again"
+        } else if band.holds() {
+          "Mend it another way"
+        } else {
+          "Mend the hole"
+        }
       </h3>
       <p>{chapters[row].prompt}</p>
-      <Cards earlier={carpet.bands[..row]} leave_out={woven} on.pick={session.unpick(row, value)}/>
-    } else if carpet.can_mend(row) {
-      <h3 class="eyebrow">
-        if carpet.bands[row].holds() { "Mend it another way" } else { "Mend the hole" }
-      </h3>
-      <p>{chapters[row].prompt}</p>
-      <Cards earlier={carpet.bands[..row]} leave_out={woven} on.pick={session.mend(row, value)}/>
+      <Cards
+        earlier={earlier}
+        leave_out={option_number(row, band.choice)}
+        on.pick={if is_unpicking { session.unpick(row, value) } else { session.mend(row, value) }}
+      />
     } else if row >= early_rows {
       <p class="aside">"Only the rows up to age {chapters[early_rows - 1].age} can be unpicked."</p>
     } else {
