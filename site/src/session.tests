@@ -43,3 +43,13 @@ test "a link that can't be woven says so, and the page still works" {
   tab.click("Weave her life")
   expect tab.texts(css("#heading")) == ["Row 1 of 12 · Age 7"]
 }
+
+test "Back brings back the mends that putting the first choice back undid" {
+  mended = "/?life=aaaaaaaaaaaa&then=bababa-aaaaa"
+  tab = open_tab("/")
+  tab.visit(mended)
+  tab.click("Put the first choice back")
+  tab.back()
+  expect tab.address() == mended
+  expect tab.count(css(".note.mended")) == 2
+}
