@@ -1,4 +1,4 @@
-import test_tabs { css, open_tab }
+import test_tabs { BrowserTab, css, open_blank_tab, open_tab }
 
 with test_tabs
 
@@ -52,4 +52,45 @@ test "Back brings back the mends that putting the first choice back undid" {
   tab.back()
   expect tab.address() == mended
   expect tab.count(css(".note.mended")) == 2
+}
+
+// The age and the choice of each mend, apart from one in the row that's about to be chosen again.
+fn mends_shown(tab: BrowserTab, except_row: Int) -> List<Text> {
+  tab.texts(css(".rows button:has(.mended):not(#row-{except_row})"))
+}
+
+test "Back returns to each carpet whose mends a press undid, and to no other" {
+  set_time_limit(120s)
+  presses: List<(Int, Text)> = [
+    (0, "Follow the goats"),
+    (3, "Say no, and plant trees"),
+    (2, "Join the salt caravan"),  // The wedding comes back, in place of the trees.
+    (4, "Go after the lost sheep"),
+    (6, "Trade at the sea myself"),
+    (4, "Knot by the lamp"),  // With no flock, she has nothing to trade.
+    (4, "Go after the lost sheep"),
+    (0, "Listen at the school"),  // Another unpicking drops the mends.
+    (0, "Follow the goats"),
+    (2, "Stay and nurse Mother"),
+    (0, "Sit at Nana’s loom"),  // So does the first choice.
+    (0, "Follow the goats"),
+    (0, "Put the first choice back"),
+  ]
+  tab = open_blank_tab()
+  tab.set_reduced_motion(true)
+  tab.visit("/")
+  tab.visit("/?life=aaaaaaaaaaaa")
+  var kept: List<Text> = ["/"]
+  for (row, control) in presses {
+    (address, mends) = (tab.address(), mends_shown(tab, row))
+    tab.click(css("#row-{row}"))
+    tab.click(control)
+    if mends.any(mend => not mends_shown(tab, row).has(mend)) { kept.push(address) }
+  }
+
+  expect kept.size == 1 + 4
+  for address in kept.reversed() {
+    tab.back()
+    expect tab.address() == address
+  }
 }
