@@ -86,6 +86,18 @@ pub proof fn substitutes_are_for_what_is_gone(carpet: Carpet, row: Size, swap: S
   claim has(carpet.bands[..row], swap.found) and not has(carpet.bands[..row], swap.lost)
 }
 
+// How many mends went when a lower row was changed.
+pub fn count_undone(before: Carpet, after: Carpet, changed_row: Size) -> Int {
+  var count = 0
+  for row in changed_row + 1..before.bands.size {
+    if fate(before, row) == :mended and after.bands[row].choice != before.bands[row].choice {
+      count += 1
+    }
+  }
+
+  count
+}
+
 // The things that she has after these bands.
 pub fn belongings(bands: [Band]) -> List<Thing> {
   claim every thing: Thing { result.has(thing) == has(bands, thing) }

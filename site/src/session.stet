@@ -1,9 +1,11 @@
 // What the visitor has done so far. Every change to a life or a carpet goes through its rules.
 import router
+import widgets/toasts
 import ./bands { Band, can_weave }
 import ./carpet { Carpet }
 import ./choices { Choice }
 import ./codes
+import ./fates { count_undone }
 import ./life { Life }
 import ./stages { Stage }
 import ./story { chapters, row_count }
@@ -63,9 +65,9 @@ task follow_address {
   if next != @stage { enter(next) }
 }
 
-pub fn begin() { start(Life()) }
+pub fn begin() { start(:weaving(Life())) }
 
-pub fn open_sample() { start(sample) }
+pub fn open_sample() { start(Stage.of_life(sample)) }
 
 pub fn choose(choice: Choice) {
   :weaving(life) = @stage else return
@@ -121,13 +123,23 @@ fn rework(row: Size, change: fn(edit Carpet) -> Bool) {
   :finished(carpet) = @stage else return
   var changed = copy carpet
   if not change(edit changed) { return }
-  go_on(:finished(changed))
+  undone = count_undone(carpet, changed, row)
+  if undone == 0 {
+    go_on(:finished(changed))
+  } else {
+    start(:finished(changed))
+    toasts.show(
+      "That undid {undone.with_noun("mend", "mends")}. Your browser’s Back button brings the last carpet back."
+    )
+  }
+
   @reworked = row
 }
 
-// A new life gets its own place in the history, so Back returns to the carpet before it.
-fn start(life: Life) {
-  enter(Stage.of_life(life))
+// A stage that leaves some of the visitor's work behind gets its own place in the history, so Back
+// returns to the carpet before it.
+fn start(take next: Stage) {
+  enter(next)
   router.push(@stage.address())
 }
 

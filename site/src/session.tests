@@ -49,6 +49,9 @@ test "Back brings back the mends that putting the first choice back undid" {
   tab = open_tab("/")
   tab.visit(mended)
   tab.click("Put the first choice back")
+  expect tab.is_visible(
+    "That undid 2 mends. Your browser’s Back button brings the last carpet back."
+  )
   tab.back()
   expect tab.address() == mended
   expect tab.count(css(".note.mended")) == 2
