@@ -7,6 +7,9 @@ import ./views/rows { Rows }
 import ./views/tools { Tools }
 import ./views/weaving { Weaving }
 import ./views/welcome { Welcome }
+import ./voice { BrowserSpeaker, Speaker }
+
+with Speaker = BrowserSpeaker {}
 
 const config = site.Config { base: "./" }
 

@@ -21,12 +21,28 @@ pub fn toggle() {
   @is_on = not @is_on
 }
 
+// A test puts a listener in this one's place.
+pub port Speaker {
+  // Fades out whatever is being hummed, and starts on these notes, if there are any.
+  play(notes: List<Note>)
+}
+
+pub data BrowserSpeaker {}
+
+pub BrowserSpeaker is Speaker {
+  fn play(self, notes: List<Note>) { play_aloud(notes) }
+}
+
 task follow_verses {
   restart on @showing, @is_on
 
+  Speaker.play(if @is_on and @showing is some(band) { tune(band) } else { [] })
+}
+
+fn play_aloud(notes: [Note]) {
   context = @audio else return
   if @playing.take() is some(last) { last.gain.set_target_at_time(0, context.current_time, 0.05) }
-  if @is_on and @showing is some(band) { @playing = hum(context, tune(band)) }
+  if not notes.is_empty() { @playing = hum(context, notes) }
 }
 
 fn hum(context: AudioContext, notes: [Note]) -> GainNode {
