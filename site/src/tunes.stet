@@ -28,7 +28,7 @@ pub fn tune(band: Band) -> List<Note> {
 
 // A phrase moves by small steps, and is made from its end: the keynote if the verse is over, and
 // otherwise the fifth.
-fn phrase(words: Str, is_last: Bool) -> List<Note> {
+pub fn phrase(words: Str, is_last: Bool) -> List<Note> {
   seed = words.bytes.sum(byte => Int(byte))
   var notes = List<Note>(), degree = if is_last { 0 } else { 4 }
   for at, beats in reverse rhythm {
