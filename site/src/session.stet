@@ -28,18 +28,17 @@ pub var reworked: Size? = none
 // Whether the first carpet is on the loom for a moment, in place of the rewoven one.
 pub var is_comparing = false
 
-pub live on_loom: List<Band> = match @stage {
+// The bands that the panel is about, whichever carpet is on the loom.
+pub live bands: List<Band> = match @stage {
   :welcome => sample.bands
   :weaving(life) => life.bands
-  :finished(carpet) => if @is_comparing { carpet.first.bands } else { carpet.bands }
+  :finished(carpet) => carpet.bands
 }
 
 // The bands that those on the loom are compared with.
-pub live first_bands: List<Band> = if @stage is :finished(carpet) {
-  carpet.first.bands
-} else {
-  @on_loom
-}
+pub live first_bands: List<Band> = if @stage is :finished(carpet) { carpet.first.bands } else { @bands }
+
+pub live on_loom: List<Band> = if @is_comparing { @first_bands } else { @bands }
 
 // The row that the panel is about, and whose threads are picked out. Unless the visitor picks
 // one, it's the row just woven, or the lowest hole, since mending that may bring back the others.

@@ -14,7 +14,7 @@ var audio: AudioContext? = none
 // The verse that's being hummed goes through this, so that the next one can fade it out.
 var playing: GainNode? = none
 
-live showing: Band? = session.sung_row.map(row => session.on_loom[row])
+live showing: Band? = session.sung_row.map(row => session.bands[row])
 
 pub fn toggle() {
   if @audio is none and window.supports("AudioContext") { @audio = AudioContext() }
