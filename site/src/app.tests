@@ -140,6 +140,26 @@ test "the first carpet is shown at once, and so is everything if motion is reduc
   expect knot(tab, 11, 22, 7).a == 255
 }
 
+// Follows the goats, and sees that the top row is only torn once the shuttle has come up to it.
+fn expect_unpicking_is_woven(tab: BrowserTab) {
+  tab.click(css("#row-0"))
+  tab.click("Follow the goats")
+  wait(300ms)
+  expect knot(tab, 11, 22, 7).a == 255
+  wait(weaving_time)
+  expect knot(tab, 11, 22, 7).a == 0
+}
+
+test "an unpicking is woven line by line, after a restoring while the first carpet was shown" {
+  set_time_limit(120s)
+  tab = open_woven("{home_life}&then=caaaaaaaaaaa")
+  tab.click("See the first carpet")
+  wait(200ms)
+  tab.click("Put the first choice back")
+  wait(200ms)
+  expect_unpicking_is_woven(tab)
+}
+
 test "a thread rings the figure that was needed, and the one in the row that brought it" {
   // The caravan in the third row needed the mare, from the second.
   tab = open_woven("/?life=bab")
