@@ -140,24 +140,39 @@ test "the first carpet is shown at once, and so is everything if motion is reduc
   expect knot(tab, 11, 22, 7).a == 255
 }
 
-// Follows the goats, and sees that the top row is only torn once the shuttle has come up to it.
-fn expect_unpicking_is_woven(tab: BrowserTab) {
+type WayBack = restoring | second_press | first_choice | forward
+
+test "however a look at the first carpet ends, the next unpicking is woven line by line" {
+  set_time_limit(120s)
+  way = each(WayBack.restoring, :second_press, :first_choice, :forward)
+  tab = open_tab("{home_life}&then=bababa-aaaaa")
+  tab.set_frame_rate(4)
+
+  // This leaves the first carpet for Forward to go to.
+  tab.click("Put the first choice back")
+  tab.back()
+  tab.click("See the first carpet")
+  wait(500ms)
+  match way {
+    :restoring => tab.click("Put the first choice back")
+    :second_press => {
+      tab.click("See the first carpet")
+      tab.click("Put the first choice back")
+    }
+    :first_choice => {
+      tab.click(css("#row-0"))
+      tab.click("Sit at Nana’s loom")
+    }
+    :forward => tab.forward()
+  }
+
+  wait(weaving_time)
   tab.click(css("#row-0"))
   tab.click("Follow the goats")
-  wait(300ms)
+  wait(500ms)
   expect knot(tab, 11, 22, 7).a == 255
   wait(weaving_time)
   expect knot(tab, 11, 22, 7).a == 0
-}
-
-test "an unpicking is woven line by line, after a restoring while the first carpet was shown" {
-  set_time_limit(120s)
-  tab = open_woven("{home_life}&then=caaaaaaaaaaa")
-  tab.click("See the first carpet")
-  wait(200ms)
-  tab.click("Put the first choice back")
-  wait(200ms)
-  expect_unpicking_is_woven(tab)
 }
 
 test "a thread rings the figure that was needed, and the one in the row that brought it" {
