@@ -108,7 +108,7 @@ pub view Loom() {
   }
 
   task paint_knots {
-    restart on @target, @pixels_a_knot
+    restart on @target, @pixels_a_knot, session.is_comparing
 
     await next_draw()
     is_calm = Window.matches_media("(prefers-reduced-motion: reduce)")
