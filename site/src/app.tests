@@ -251,6 +251,19 @@ test "the page fits a phone either way up, and keeps the row in hand in sight" {
   expect stage.y <= row.y and row.y + row.height <= stage.y + stage.height
 }
 
+fn is_in_sight(tab: BrowserTab, part: Str) -> Bool {
+  (panel, box) = (tab.bounding_box(css("#panel")), tab.bounding_box(css(part)))
+  panel.y - 1.0 <= box.y and box.y + box.height <= panel.y + panel.height + 1.0
+}
+
+test "on a phone that's on its side, pressing a row of a rewoven carpet shows its verse" {
+  tab = open_blank_tab()
+  tab.resize(844, 340)
+  tab.visit("{home_life}&then=caaaaaaaaaaa")
+  tab.click(css("#row-3"))
+  expect is_in_sight(tab, ".detail .verse")
+}
+
 test "nothing that's pressed at random makes the page panic" {
   set_time_limit(120s)
   tab = open_tab(each("/", "{home_life}&then=bababa-aaaaa"))
