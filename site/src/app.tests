@@ -256,12 +256,29 @@ fn is_in_sight(tab: BrowserTab, part: Str) -> Bool {
   panel.y - 1.0 <= box.y and box.y + box.height <= panel.y + panel.height + 1.0
 }
 
-test "on a phone that's on its side, pressing a row of a rewoven carpet shows its verse" {
+test "on any screen, each press brings its verse into sight, with the heading that has the focus" {
+  set_time_limit(120s)
+  (width, height) = each((844, 340), (667, 320), (360, 560), (1280, 600))
   tab = open_blank_tab()
-  tab.resize(844, 340)
-  tab.visit("{home_life}&then=caaaaaaaaaaa")
-  tab.click(css("#row-3"))
-  expect is_in_sight(tab, ".detail .verse")
+  tab.set_reduced_motion(true)
+  tab.resize(width, height)
+  tab.visit("/?life=aaaaaaaaaa")
+  for control in [
+    "Go to the surgeon",
+    css("#row-3"),
+    "Hand it down",
+    css("#row-0"),
+    "Follow the goats",
+    css("#row-1"),  // This holds.
+    css("#row-3"),  // This is a hole.
+    "Say no, and plant trees",
+    css("#row-3"),
+    "Close this row",
+  ] {
+    tab.click(control)
+    expect is_in_sight(tab, "#panel > :nth-child(1 of :has(.verse)) .verse")
+    if control != "Close this row" { expect is_in_sight(tab, ":focus") }
+  }
 }
 
 test "nothing that's pressed at random makes the page panic" {
