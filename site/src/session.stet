@@ -36,7 +36,11 @@ pub live bands: List<Band> = match @stage {
 }
 
 // The bands that those on the loom are compared with.
-pub live first_bands: List<Band> = if @stage is :finished(carpet) { carpet.first.bands } else { @bands }
+pub live first_bands: List<Band> = if @stage is :finished(carpet) {
+  carpet.first.bands
+} else {
+  @bands
+}
 
 pub live on_loom: List<Band> = if @is_comparing { @first_bands } else { @bands }
 
@@ -116,6 +120,7 @@ pub fn select(row: Size) {
 pub fn close_row() {
   row = @selected.take() else return
   Window.focus("row-{row}")
+  Window.scroll("panel", 0, 0)
 }
 
 fn rework(row: Size, change: fn(edit Carpet) -> Bool) {
@@ -162,4 +167,7 @@ action turn_page() {
   await next_draw()
   Window.focus_match(if @selected is none { "#panel [tabindex]" } else { "#detail, #sung" }, 0)
   Window.scroll("panel", 0, 0)
+
+  // On a small screen, the tally above a row that's picked would push it out of sight.
+  if @selected is not none { Window.scroll_into_view("picked") }
 }

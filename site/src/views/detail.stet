@@ -19,7 +19,7 @@ pub view Detail(carpet: Carpet, row: Size) {
   // A hole that comes up by itself only says what it lacks, to leave room for the mends.
   is_brief = session.selected != row
 
-  <section class="detail {fate(carpet, row).name}">
+  <section id="picked" class="detail {fate(carpet, row).name}">
     <header>
       <h3 id="detail" class="eyebrow" tabindex="-1">
         "At {chapters[row].age} · {if band.holds() { "" } else { "A hole: " }}{band.choice.title}"
