@@ -237,3 +237,28 @@ test "the strip and the count of knots follow an unpicking" {
   expect tab.texts(css(".strip .hole")) == ["41"]
   expect tab.texts(css(".strip .substituted")) == ["56", "66", "80"]
 }
+
+test "she doesn't see ahead, and gives up what a later row needs though another thing would do" {
+  tab = open_tab("/?life=aabababaaaab&then=aacaba-aaaab")
+  tab.click(css("#row-2"))
+  expect tab.texts(css(".detail .gifts .chip-of")).has("the loom")
+  tab.click(css("#row-3"))
+  expect tab.texts(css(".leaning"))[1] == "A dowry: the mare, from when she was 11, given up"
+  tab.click(css("#row-6"))
+  expect tab.texts(css("#row-6 .note")) == ["a hole"]
+  expect tab.texts(css(".leaning"))[0].contains("She gave up the mare at 19.")
+}
+
+test "a mend takes the first things that she has, even when a lower mend changes them" {
+  tab = open_tab("/?life=aaabbbaacbac&then=aca---a-cbbc")
+  tab.click(css("#row-10"))
+  expect tab.texts(css(".verse b")) == ["fine knotting", "The lute"]
+  tab.click(css("#row-5"))
+  tab.click("Walk with the pilgrims")
+  tab.click(css("#row-10"))
+  expect tab.texts(css(".verse b")) == ["the pattern book", "The lute"]
+  expect tab.texts(css(".leaning")) == [
+    "Patterns to pass on: the pattern book, from when she was 29",
+    "A tune to count by: the lute, from when she was 11",
+  ]
+}
