@@ -188,6 +188,32 @@ test "mending the lowest hole brings back later rows by itself" {
   expect tab.texts(css("#heading")) == ["7 of the 11 later rows would have happened anyway"]
 }
 
+test "the rows that mends bring back wouldn't have happened anyway" {
+  tab = open_tab("/?life=aaaaaaaaaaaa&then=ba----------")
+  heading: List<Text> = ["1 of the 11 later rows would have happened anyway"]
+  expect tab.texts(css("#heading")) == heading
+  tab.click("Join the salt caravan")
+  expect tab.texts(css("#heading")) == heading
+  tab.click("Go after the lost sheep")
+  expect tab.texts(css("#heading")) == heading
+  expect tab.texts(css("#row-3 .note")) == ["Davit for Nana"]
+  tab.reload()
+  expect tab.texts(css("#heading")) == heading
+}
+
+test "a row that a mend costs would still have happened anyway" {
+  tab = open_tab("/?life=ccccacaaabcb&then=ccacacaa-bcb")
+  heading: List<Text> = ["8 of the 9 later rows would have happened anyway"]
+  expect tab.texts(css("#heading")) == heading
+  tab.click("Buy him back")
+  expect tab.texts(css("#heading")) == heading
+  tab.click("Mend the old rugs")
+  expect tab.texts(css("#heading")) == heading
+  tab.click(css("#row-8"))
+  tab.click("Wait it out in the hills")
+  expect tab.texts(css("#heading")) == heading
+}
+
 test "the first carpet can be looked at, without losing the rewoven one" {
   tab = unpick("Run away to the city", "Marry the beekeeper")
   tab.click("See the first carpet")
