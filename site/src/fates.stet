@@ -110,6 +110,32 @@ pub fn threads_from(bands: [Band], row: Size) -> Int {
   bands.sum(band => band.threads.count(thread => thread?.from == row))
 }
 
+// How many later rows would have happened anyway.
+pub fn count_anyway(carpet: Carpet) -> Int {
+  // They're the rows that the odds would count for this unpicking, whatever has been mended since.
+  claim every alone: Carpet {
+    if is_before_mending(alone, carpet) {
+      result == range_list(0, carpet.bands.size).count(row => happens_anyway(alone, row))
+    }
+  }
+
+  fates(carpet).count(it => it.is_kept)
+}
+
+// The first carpet has the second's life and unpicking, with nothing mended.
+spec fn is_before_mending(alone: Carpet, carpet: Carpet) -> Bool {
+  alone.first == carpet.first and unpicking(alone) == unpicking(carpet) and is_unmended(alone)
+}
+
+pub proof fn no_mend_changes_what_happens_anyway(carpet: Carpet, row: Size, choice: Choice) {
+  claim count_anyway(after_mend(carpet, row, choice)) == count_anyway(carpet)
+}
+
+fn after_mend(take carpet: Carpet, row: Size, choice: Choice) -> Carpet {
+  _ = carpet.mend(row, choice)
+  carpet
+}
+
 // Out of all the ways to unpick a row before some row, how many keep it without any mending.
 pub data Odds { kept: Int = 0, out_of: Int = 0 }
 

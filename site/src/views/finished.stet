@@ -2,7 +2,7 @@
 import icons { Icon }
 import ../carpet { Carpet, early_rows }
 import ../chart
-import ../fates { Fate, fates, threads_from }
+import ../fates { Fate, count_anyway, fates, threads_from }
 import ../session
 import ../story { chapters }
 import ../telling { counted }
@@ -69,7 +69,7 @@ view Tally(carpet: Carpet, unpicked: Size) {
 
   <section class="tally">
     <h2 id="heading" tabindex="-1">
-      "{later.count(it => it.is_kept)} of the {later.size} later rows would have happened anyway"
+      "{count_anyway(carpet)} of the {later.size} later rows would have happened anyway"
     </h2>
     <div class="strip" aria-hidden="true">
       for at, it in later key at {
