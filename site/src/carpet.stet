@@ -115,6 +115,18 @@ pub fn Carpet.restore(edit self) {
   if @unpicked is some(row) { _ = @unpick(row, copy @first.bands[row].choice) }
 }
 
+// The carpet as the unpicking left it, before any mending.
+pub fn Carpet.unmended(self) -> Carpet {
+  claim result.first == @first and result.unpicked == @unpicked
+  claim every row, band in result.bands {
+    band.choice == if row == @unpicked { @bands[row].choice } else { @first.bands[row].choice }
+  }
+
+  var alone = Carpet(@first)
+  if @unpicked is some(row) { _ = alone.unpick(row, @bands[row].choice) }
+  alone
+}
+
 // A row can be mended if its first choice no longer holds. That includes one that's been mended.
 pub fn Carpet.can_mend(self, row: Size) -> Bool {
   // No hole is beyond mending, and no event that's kept can be thrown away as if it were one.

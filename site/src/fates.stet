@@ -1,6 +1,6 @@
 // What became of each row after an unpicking, and how much would have happened anyway.
 import ./bands { Band, can_weave, has, source }
-import ./carpet { Carpet, early_rows }
+import ./carpet { Carpet, early_rows, same_choices_give_same_carpet }
 import ./choices { Choice }
 import ./life { Life }
 import ./story { chapters, row_count }
@@ -119,10 +119,17 @@ pub fn count_anyway(carpet: Carpet) -> Int {
     }
   }
 
-  fates(carpet).count(it => it.is_kept)
+  unmended = carpet.unmended()
+  prove every alone: Carpet {
+    if is_before_mending(alone, carpet) { alone == unmended }
+  } by {
+    if is_before_mending(alone, carpet) { same_choices_give_same_carpet(alone, unmended) }
+  }
+
+  fates(unmended).count(it => it.is_kept)
 }
 
-// The first carpet has the second's life and unpicking, with nothing mended.
+// `alone` has the same first life and the same unpicking as the carpet, with nothing mended.
 spec fn is_before_mending(alone: Carpet, carpet: Carpet) -> Bool {
   alone.first == carpet.first and unpicking(alone) == unpicking(carpet) and is_unmended(alone)
 }

@@ -48,12 +48,16 @@ fn is_choice_invited(tab: BrowserTab) -> Bool {
   tab.texts(css(".eyebrow")).any(words => words.starts_with("Unpick") or words.starts_with("Mend"))
 }
 
-fn expect_page_tells(tab: BrowserTab, carpet: Carpet) {
-  notes = List.filled_by(12, row => expected_note(carpet, row)).flat_map(note => note)
-  expect tab.texts(css(".rows .note")) == notes
+fn expected_notes(carpet: Carpet) -> List<Text> {
+  List.filled_by(12, row => expected_note(carpet, row)).flat_map(note => note)
+}
+
+// `alone` is the carpet as it was just after the unpicking.
+fn expect_page_tells(tab: BrowserTab, carpet: Carpet, alone: Carpet) {
+  expect tab.texts(css(".rows .note")) == expected_notes(carpet)
   expect tab.texts(css(".rows .title")) == carpet.bands.map(band => band.choice.title)
-  later = notes[1..]
-  kept = later.count(note => note != "a hole" and note != "mended")
+  later = expected_notes(alone)[1..]
+  kept = later.count(note => note != "a hole")
   expect tab.texts(css("#heading"))
     == ["{kept} of the {later.size} later rows would have happened anyway"]
   (before, after) = (chart(carpet.first.bands), chart(carpet.bands))
@@ -102,7 +106,7 @@ const plays: List<(Text, List<(Size, Size)>)> = [
 test "whatever is unpicked and mended, the page tells each row's fate and names each substitute" {
   set_time_limit(120s)
   (life, steps) = plays[each(0..plays.size)]
-  var carpet = spelled(life, life)
+  var carpet = spelled(life, life), alone = copy carpet
   tab = open_blank_tab()
   tab.set_reduced_motion(true)
   tab.visit("/?life={life}")
@@ -110,11 +114,12 @@ test "whatever is unpicked and mended, the page tells each row's fate and names 
   for at, (row, option) in steps {
     choice = chapters[row].choices[option]
     expect if at == 0 { carpet.unpick(row, choice) } else { carpet.mend(row, choice) }
+    if at == 0 { alone = carpet }
     rework(tab, row, choice.title)
     expect tab.address() == "/?life={life}&then={spell(carpet.bands)}"
   }
 
-  expect_page_tells(tab, carpet)
+  expect_page_tells(tab, carpet, alone)
   tab.click("Put the first choice back")
   expect tab.address() == "/?life={life}" and tab.texts(css(".rows button")) == first_rows
 }

@@ -185,7 +185,7 @@ test "mending the lowest hole brings back later rows by itself" {
   expect tab.count(css(".note.hole")) == 5
   tab.click("Join the salt caravan")
   expect tab.texts(css("#row-3 .note")) == ["haggling for dye craft"]
-  expect tab.texts(css("#heading")) == ["7 of the 11 later rows would have happened anyway"]
+  expect tab.texts(css("#heading")) == ["6 of the 11 later rows would have happened anyway"]
 }
 
 test "the rows that mends bring back wouldn't have happened anyway" {
