@@ -143,6 +143,48 @@ fn after_mend(take carpet: Carpet, row: Size, choice: Choice) -> Carpet {
   carpet
 }
 
+// The rows whose first events the mends have brought back, and those whose first events they cost.
+pub data Mending { brought_back: List<Size>, cost: List<Size> }
+
+pub fn mending(carpet: Carpet) -> Mending {
+  spec alone = carpet.unmended()
+  spec rows = range_list(0, carpet.bands.size)
+  claim every row: Size {
+    result.brought_back.has(row) == (first_event_holds(carpet, row) and not alone.bands[row].holds())
+  }
+
+  claim every row: Size {
+    result.cost.has(row)
+      == (first_event_holds(alone, row) and fate(carpet, row) is :hole | :mended)
+  }
+
+  claim is_rising(result.brought_back) and is_rising(result.cost)
+
+  // With the rows that would have happened anyway, they account for all that holds now.
+  claim count_anyway(carpet) + result.brought_back.size - result.cost.size
+    == rows.count(row => first_event_holds(carpet, row))
+
+  (before, now) = (fates(carpet.unmended()), fates(carpet))
+  var brought_back = List<Size>(), cost = List<Size>()
+  for row in 0..now.size {
+    if now[row].is_kept and not before[row].is_kept { brought_back.push(row) }
+    if before[row].is_kept and not now[row].is_kept { cost.push(row) }
+  }
+
+  Mending { brought_back, cost }
+}
+
+// The row comes after the unpicked one, and is neither a hole nor a mend.
+spec fn first_event_holds(carpet: Carpet, row: Int) -> Bool {
+  is_unpicked_before(carpet, row)
+    and carpet.bands[row].holds()
+    and carpet.bands[row].choice == carpet.first.bands[row].choice
+}
+
+spec fn is_rising(rows: [Size]) -> Bool {
+  every later in 1..rows.size { rows[later - 1] < rows[later] }
+}
+
 // Out of all the ways to unpick a row before some row, how many keep it without any mending.
 pub data Odds { kept: Int = 0, out_of: Int = 0 }
 

@@ -3,7 +3,7 @@
 import ./carpet { Carpet }
 import ./choices { Choice, Way }
 import ./codes
-import ./fates { Odds, odds }
+import ./fates { Mending, Odds, count_anyway, mending, odds }
 import ./samples { Pick, Row, lived }
 import ./story { chapters, row_count }
 import ./things { Thing }
@@ -120,4 +120,40 @@ test "the odds of any life are those of trying each other choice in the model" (
   }
 
   expect odds(life) == expected
+}
+
+// Lives the first choices again with one of them changed, and compares that with the carpet's own.
+fn expect_model_tallies(carpet: Carpet, unpicked: Size) {
+  first = carpet.first.bands.map(band => band.choice)
+  now = carpet.bands.map(band => band.choice)
+  var alone = copy first
+  alone[unpicked] = now[unpicked]
+  usual = ways_through(first, List.filled(12, none))
+  (before, after) = (ways_through(alone, usual), ways_through(now, usual))
+  var anyway = 0, expected = Mending { brought_back: [], cost: [] }
+  for row in unpicked + 1..12 {
+    (held, holds) = (before[row] is not none, after[row] is not none and now[row] == first[row])
+    if held { anyway += 1 }
+    if holds and not held { expected.brought_back.push(row) }
+    if held and not holds { expected.cost.push(row) }
+  }
+
+  expect count_anyway(carpet) == anyway and mending(carpet) == expected
+}
+
+test "after each mend of any unpicking, the heading's figures are the model's" (
+  picks: [Pick; 12],
+  mends: List<(Row, Pick)>,
+) {
+  start = Carpet(lived(picks))
+  for row in 0..6 {
+    for choice in chapters[row].choices {
+      var carpet = copy start
+      if not carpet.unpick(row, choice) or carpet.unpicked is none { continue }
+      expect_model_tallies(carpet, row)
+      for (later, pick) in mends {
+        if carpet.mend(later, chapters[later].choices[pick]) { expect_model_tallies(carpet, row) }
+      }
+    }
+  }
 }

@@ -2,7 +2,7 @@
 import ./bands { Band, can_meet, source }
 import ./carpet { Carpet }
 import ./choices { Need }
-import ./fates { Fate, Odds, Substitute, fate, fates, stands_in, substitutes }
+import ./fates { Fate, Mending, Odds, Substitute, fate, fates, stands_in, substitutes }
 import ./story { chapters }
 import ./things { Thing }
 import ./verses { listed }
@@ -65,6 +65,23 @@ pub fn note(carpet: Carpet, row: Size) -> Text? {
 pub fn counted(kind: Fate, count: Int) -> Text {
   if kind == :hole { count.with_noun("hole", "holes") } else { "{count} {kind.label}" }
 }
+
+// What the mends have done, in a sentence for the rows brought back and one for those lost.
+pub fn effects(mending: Mending) -> List<Text> {
+  (back, cost) = (mending.brought_back, mending.cost)
+  var sentences = List<Text>()
+  if not back.is_empty() {
+    sentences.push("Mending brought back {back.size} more, at {ages(back)}.")
+  }
+
+  if not cost.is_empty() {
+    sentences.push("Mending cost {cost.size} that had held, at {ages(cost)}.")
+  }
+
+  sentences
+}
+
+fn ages(rows: [Size]) -> Text { listed(rows.map(row => "{chapters[row].age}"), "and") }
 
 pub fn likelihood(odds: Odds) -> Text {
   ways = "the {odds.out_of} ways to unpick an earlier row"

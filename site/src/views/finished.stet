@@ -2,10 +2,10 @@
 import icons { Icon }
 import ../carpet { Carpet, early_rows }
 import ../chart
-import ../fates { Fate, count_anyway, fates, threads_from }
+import ../fates { Fate, count_anyway, fates, mending, threads_from }
 import ../session
 import ../story { chapters }
-import ../telling { counted }
+import ../telling { counted, effects }
 import ./cards { is_first_click }
 import ./detail { Detail }
 import ./reckoning { Reckoning }
@@ -71,6 +71,7 @@ view Tally(carpet: Carpet, unpicked: Size) {
     <h2 id="heading" tabindex="-1">
       "{count_anyway(carpet)} of the {later.size} later rows would have happened anyway"
     </h2>
+    for sentence in effects(mending(carpet)) { <p class="mending">{sentence}</p> }
     <div class="strip" aria-hidden="true">
       for at, it in later key at {
         <span class={it.name}>"{chapters[unpicked + 1 + at].age}"</span>

@@ -188,30 +188,45 @@ test "mending the lowest hole brings back later rows by itself" {
   expect tab.texts(css("#heading")) == ["6 of the 11 later rows would have happened anyway"]
 }
 
+// The heading, and the sentences under it.
+fn tally(tab: BrowserTab) -> List<Text> { tab.texts(css("#heading, .mending")) }
+
 test "the rows that mends bring back wouldn't have happened anyway" {
   tab = open_tab("/?life=aaaaaaaaaaaa&then=ba----------")
-  heading: List<Text> = ["1 of the 11 later rows would have happened anyway"]
-  expect tab.texts(css("#heading")) == heading
+  heading = "1 of the 11 later rows would have happened anyway"
+  expect tally(tab) == [heading]
   tab.click("Join the salt caravan")
-  expect tab.texts(css("#heading")) == heading
+  expect tally(tab) == [heading, "Mending brought back 1 more, at 19."]
   tab.click("Go after the lost sheep")
-  expect tab.texts(css("#heading")) == heading
+  brought_back = "Mending brought back 7 more, at 19, 29, 41, 48, 56, 66 and 80."
+  expect tally(tab) == [heading, brought_back]
   expect tab.texts(css("#row-3 .note")) == ["Davit for Nana"]
+  expect tab.texts(css(".legend li"))
+    == ["6 held", "2 held by another thread", "1 hole", "2 mended"]
+  expect tab.texts(css(".strip .hole")) == ["35"]
   tab.reload()
-  expect tab.texts(css("#heading")) == heading
+  expect tally(tab) == [heading, brought_back]
 }
 
 test "a row that a mend costs would still have happened anyway" {
   tab = open_tab("/?life=ccccacaaabcb&then=ccacacaa-bcb")
-  heading: List<Text> = ["8 of the 9 later rows would have happened anyway"]
-  expect tab.texts(css("#heading")) == heading
+  heading = "8 of the 9 later rows would have happened anyway"
+  expect tally(tab) == [heading]
   tab.click("Buy him back")
-  expect tab.texts(css("#heading")) == heading
+  expect tally(tab) == [heading, "Mending cost 1 that had held, at 56."]
   tab.click("Mend the old rugs")
-  expect tab.texts(css("#heading")) == heading
+  expect tally(tab) == [heading, "Mending cost 1 that had held, at 56."]
   tab.click(css("#row-8"))
   tab.click("Wait it out in the hills")
-  expect tab.texts(css("#heading")) == heading
+  expect tally(tab) == [heading]
+}
+
+test "what mending brought back isn't netted against what it cost" {
+  expect tally(open_tab("/?life=abacccacabca&then=acacccacb-ca")) == [
+    "8 of the 10 later rows would have happened anyway",
+    "Mending brought back 1 more, at 80.",
+    "Mending cost 1 that had held, at 56.",
+  ]
 }
 
 test "the first carpet can be looked at, without losing the rewoven one" {
