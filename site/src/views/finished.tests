@@ -103,6 +103,24 @@ test "a hole doesn't say that she gave up what it would have cost" {
   expect tab.texts(css(".leaning"))[1] == "A dowry: the mare, from when she was 11"
 }
 
+test "a mend's card and its detail keep what it brings apart from what she already has" {
+  lists: List<Text> = ["Brings the flock", "Already in her life: Idris"]
+  tab = open_tab("/?life=aaaaaaaaaaaa&then=baba--------")
+  expect tab.texts(css("[aria-label='Go after the lost sheep'] .gifts")) == lists
+  tab.visit("/?life=aaaaaaaaaaaa&then=bababa-aaaaa")
+  tab.click(css("#row-4"))
+  expect tab.texts(css(".detail .gifts")) == lists
+}
+
+test "silver that's earned twice is brought once, and spent once" {
+  tab = open_tab("/?life=aabbbcabbccc&then=aabbccab-ccc")
+  tab.click(css("#row-6"))
+  expect tab.texts(css(".detail .gifts")) == ["Already in her life: the silver"]
+  tab.click(css("#row-8"))
+  expect tab.texts(css("#row-8 .note")) == ["a hole"]
+  expect tab.texts(css(".leaning"))[0].contains("She gave up the silver at 41.")
+}
+
 test "only an early row can be unpicked, and only one at a time" {
   tab = open_tab("/")
   tab.click(css("#row-6"))

@@ -80,3 +80,17 @@ test "a choice shows all that it brings, each with its own figure" {
   expect tab.color_at(css("#option-1 .person canvas"), 9.0, 13.0).g == 178
   expect tab.color_at(css("#option-2 .person canvas"), 13.0, 13.0).g == 112
 }
+
+// What a card says of its gifts. The row at 35 offers the great carpet first, and the neighbors
+// last.
+fn gifts_on(tab: BrowserTab, option: Int) -> List<Text> {
+  tab.texts(css("#option-{option} .gifts"))
+}
+
+test "a card doesn't offer what she still has, but does offer what she gave up" {
+  tab = open_tab("/?life=aabbcc")
+  expect gifts_on(tab, 0) == ["Already in her life: the silver"]
+  expect gifts_on(tab, 2) == ["Brings Leyla"]
+  tab.visit("/?life=aaabbb")
+  expect gifts_on(tab, 0) == ["Brings the silver"]
+}
