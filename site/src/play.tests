@@ -1,8 +1,10 @@
 // Plays the page by its buttons, and reads back what it says of every row. What it should say is
 // worked out here from the two carpets' threads, without the code that finds substitutes.
 import test_tabs { BrowserTab, css, open_blank_tab }
+import ./bands { Band }
 import ./carpet { Carpet }
 import ./chart { chart }
+import ./choices { Choice }
 import ./codes { spell }
 import ./fates { belongings }
 import ./samples { spelled }
@@ -48,6 +50,26 @@ fn is_choice_invited(tab: BrowserTab) -> Bool {
   tab.texts(css(".eyebrow")).any(words => words.starts_with("Unpick") or words.starts_with("Mend"))
 }
 
+// The page runs a list's names together, since each is set off by its figure.
+fn gift_lists(earlier: [Band], choice: Choice) -> List<Text> {
+  var brought = "", already = ""
+  for gift in choice.gifts {
+    if belongings(earlier).has(gift) { already.add(gift.label) } else { brought.add(gift.label) }
+  }
+
+  var lists = List<Text>()
+  if brought != "" { lists.push("Brings {brought}") }
+  if already != "" { lists.push("Already in her life: {already}") }
+  lists
+}
+
+// Reads each card that's showing, whether or not it can be pressed.
+fn expect_cards_list_gifts(tab: BrowserTab, earlier: [Band]) {
+  titles = tab.texts(css(".option strong"))
+  offered = chapters[earlier.size].choices.filter(choice => titles.has(choice.title))
+  expect tab.texts(css(".option .gifts")) == offered.flat_map(choice => gift_lists(earlier, choice))
+}
+
 fn expected_notes(carpet: Carpet) -> List<Text> {
   List.filled_by(12, row => expected_note(carpet, row)).flat_map(note => note)
 }
@@ -74,6 +96,9 @@ fn expect_page_tells(tab: BrowserTab, carpet: Carpet, alone: Carpet) {
       == swaps(carpet, row).map(((_, lost)) => "in place of {lost}")
     expect tab.texts(css(".leaning:has(.cost) .chip-of")) == parted_with(carpet, row)
     expect is_choice_invited(tab) == (tab.count(css(".option:enabled")) > 0)
+    expect_cards_list_gifts(tab, carpet.bands[..row])
+    expect tab.texts(css(".detail .gifts"))
+      == if band.holds() { gift_lists(carpet.bands[..row], band.choice) } else { [] }
     if band.threads.has(none) { continue }
     expect names_in(tab, ".detail") == names.map(name => name.lower_ascii())
     sung.append(names)
@@ -122,4 +147,20 @@ test "whatever is unpicked and mended, the page tells each row's fate and names 
   expect_page_tells(tab, carpet, alone)
   tab.click("Put the first choice back")
   expect tab.address() == "/?life={life}" and tab.texts(css(".rows button")) == first_rows
+}
+
+test "as a life is woven, each card says which of its gifts she already has" {
+  set_time_limit(120s)
+
+  // She gains people, skills and possessions twice, and in the last life regains what she gave up.
+  life = each("aabbccabcccc", "bcccbacccccc", "aaabbbaacbac")
+  bands = spelled(life, life).bands
+  tab = open_blank_tab()
+  tab.set_reduced_motion(true)
+  tab.visit("/")
+  tab.click("Weave her life")
+  for row, band in bands {
+    expect_cards_list_gifts(tab, bands[..row])
+    tab.click(band.choice.title)
+  }
 }
