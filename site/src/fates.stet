@@ -105,6 +105,23 @@ pub fn belongings(bands: [Band]) -> List<Thing> {
   Thing.all.filter(thing => source(bands, thing) is not none)
 }
 
+// A choice's gifts, by whether she has each one just before its row.
+pub data Gains { brought: List<Thing>, already_hers: List<Thing> }
+
+pub fn gains(earlier: [Band], choice: Choice) -> Gains {
+  claim every thing: Thing {
+    result.brought.has(thing) == (choice.gifts.has(thing) and not has(earlier, thing))
+      and result.already_hers.has(thing) == (choice.gifts.has(thing) and has(earlier, thing))
+  }
+
+  claim result.brought.size + result.already_hers.size == choice.gifts.size
+
+  Gains {
+    brought: choice.gifts.filter(gift => source(earlier, gift) is none),
+    already_hers: choice.gifts.filter(gift => source(earlier, gift) is not none),
+  }
+}
+
 // How many threads of later rows lead back to this one.
 pub fn threads_from(bands: [Band], row: Size) -> Int {
   bands.sum(band => band.threads.count(thread => thread?.from == row))
@@ -150,12 +167,12 @@ pub fn mending(carpet: Carpet) -> Mending {
   spec alone = carpet.unmended()
   spec rows = range_list(0, carpet.bands.size)
   claim every row: Size {
-    result.brought_back.has(row) == (first_event_holds(carpet, row) and not alone.bands[row].holds())
+    result.brought_back.has(row)
+      == (first_event_holds(carpet, row) and not alone.bands[row].holds())
   }
 
   claim every row: Size {
-    result.cost.has(row)
-      == (first_event_holds(alone, row) and fate(carpet, row) is :hole | :mended)
+    result.cost.has(row) == (first_event_holds(alone, row) and fate(carpet, row) is :hole | :mended)
   }
 
   claim is_rising(result.brought_back) and is_rising(result.cost)

@@ -1,8 +1,10 @@
 // The choices that a row offers, with what each would need and bring.
 import ../bands { Band, Thread, weave }
 import ../choices { Choice, Need }
+import ../fates { gains }
 import ../story { chapters }
 import ../telling
+import ../things { Thing }
 import ../verses { capitalized, listed }
 import ./chips { Chip, Chips }
 
@@ -22,7 +24,7 @@ pub view Cards(earlier: [Band], leave_out: Size? = none, on.pick: Choice) {
         <strong>{choice.title}</strong>
         <span id="option-{option}" class="terms">
           for at, need in choice.needs key at { <Terms need={need} thread={band.threads[at]}/> }
-          <Gifts choice={choice}/>
+          <Gifts earlier={earlier} choice={choice}/>
         </span>
       </button>
     }
@@ -46,10 +48,18 @@ view Terms(need: Need, thread: Thread?) {
   </span>
 }
 
-pub view Gifts(choice: Choice) {
-  if not choice.gifts.is_empty() {
-    <span class="term gifts">"Brings " <Chips things={choice.gifts}/></span>
-  } else if choice.needs.is_empty() {
+pub view Gifts(earlier: [Band], choice: Choice) {
+  gained = gains(earlier, choice)
+
+  <GiftList label="Brings " things={gained.brought}/>
+  <GiftList label="Already in her life: " things={gained.already_hers}/>
+  if choice.gifts.is_empty() and choice.needs.is_empty() {
     <span class="term">"Needs nothing at all."</span>
+  }
+}
+
+view GiftList(label: Str, things: [Thing]) {
+  if not things.is_empty() {
+    <span class="term gifts">{label}<Chips things={things}/></span>
   }
 }

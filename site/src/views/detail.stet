@@ -38,7 +38,9 @@ pub view Detail(carpet: Carpet, row: Size) {
         if is_brief and band.threads[at] is not none { continue }
         <Leaning earlier={carpet.bands[..row]} band={band} first={first} at={at}/>
       }
-      if band.holds() { <Gifts choice={band.choice}/> }
+      if band.holds() {
+        <Gifts earlier={carpet.bands[..row]} choice={band.choice}/>
+      }
       if band.choice != first.choice {
         <p class="term">"In the first carpet, this row was “{first.choice.title}”."</p>
       } else if carpet.unpicked is none and row > 0 {
