@@ -1,7 +1,7 @@
 // What became of each row after an unpicking, and how much would have happened anyway.
 import ./bands { Band, can_weave, has, source }
 import ./carpet { Carpet, early_rows, same_choices_give_same_carpet }
-import ./choices { Choice }
+import ./choices { Choice, Need }
 import ./life { Life }
 import ./story { chapters, row_count }
 import ./things { Thing }
@@ -120,6 +120,18 @@ pub fn gains(earlier: [Band], choice: Choice) -> Gains {
     brought: choice.gifts.filter(gift => source(earlier, gift) is none),
     already_hers: choice.gifts.filter(gift => source(earlier, gift) is not none),
   }
+}
+
+// What else she has that would meet a need, in the story's order.
+pub fn would_also_do(earlier: [Band], need: Need, taken: Thing) -> List<Thing> {
+  claim every thing: Thing {
+    result.has(thing)
+      == (thing != taken and has(earlier, thing) and any way in need.ways { way.thing == thing })
+  }
+
+  need.ways
+    .map(way => way.thing)
+    .filter(thing => thing != taken and source(earlier, thing) is not none)
 }
 
 // How many threads of later rows lead back to this one.

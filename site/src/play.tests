@@ -9,6 +9,7 @@ import ./codes { spell }
 import ./fates { belongings }
 import ./samples { spelled }
 import ./story { chapters }
+import ./verses { listed }
 
 with test_tabs
 
@@ -63,11 +64,25 @@ fn gift_lists(earlier: [Band], choice: Choice) -> List<Text> {
   lists
 }
 
+// She takes the first thing that she has for each need, and any others would also do.
+fn spares(earlier: [Band], choice: Choice) -> List<Text> {
+  var notes = List<Text>()
+  for need in choice.needs {
+    hers = need.ways.filter(way => belongings(earlier).has(way.thing))
+    if hers.size < 2 { continue }
+    notes.push("({listed(hers[1..].map(way => Text(way.thing.label)), "or")} would also do)")
+  }
+
+  notes
+}
+
 // Reads each card that's showing, whether or not it can be pressed.
-fn expect_cards_list_gifts(tab: BrowserTab, earlier: [Band]) {
+fn expect_cards_tell(tab: BrowserTab, earlier: [Band]) {
   titles = tab.texts(css(".option strong"))
   offered = chapters[earlier.size].choices.filter(choice => titles.has(choice.title))
   expect tab.texts(css(".option .gifts")) == offered.flat_map(choice => gift_lists(earlier, choice))
+  expect tab.texts(css(".option .term small"))
+    == offered.flat_map(choice => spares(earlier, choice))
 }
 
 fn expected_notes(carpet: Carpet) -> List<Text> {
@@ -96,7 +111,7 @@ fn expect_page_tells(tab: BrowserTab, carpet: Carpet, alone: Carpet) {
       == swaps(carpet, row).map(((_, lost)) => "in place of {lost}")
     expect tab.texts(css(".leaning:has(.cost) .chip-of")) == parted_with(carpet, row)
     expect is_choice_invited(tab) == (tab.count(css(".option:enabled")) > 0)
-    expect_cards_list_gifts(tab, carpet.bands[..row])
+    expect_cards_tell(tab, carpet.bands[..row])
     expect tab.texts(css(".detail .gifts"))
       == if band.holds() { gift_lists(carpet.bands[..row], band.choice) } else { [] }
     if band.threads.has(none) { continue }
@@ -149,7 +164,7 @@ test "whatever is unpicked and mended, the page tells each row's fate and names 
   expect tab.address() == "/?life={life}" and tab.texts(css(".rows button")) == first_rows
 }
 
-test "as a life is woven, each card says which of its gifts she already has" {
+test "as a life is woven, each card says which gifts she already has, and what would also do" {
   set_time_limit(120s)
 
   // She gains people, skills and possessions twice, and in the last life regains what she gave up.
@@ -160,7 +175,7 @@ test "as a life is woven, each card says which of its gifts she already has" {
   tab.visit("/")
   tab.click("Weave her life")
   for row, band in bands {
-    expect_cards_list_gifts(tab, bands[..row])
+    expect_cards_tell(tab, bands[..row])
     tab.click(band.choice.title)
   }
 }

@@ -1,7 +1,7 @@
 // The choices that a row offers, with what each would need and bring.
 import ../bands { Band, Thread, weave }
 import ../choices { Choice, Need }
-import ../fates { gains }
+import ../fates { gains, would_also_do }
 import ../story { chapters }
 import ../telling
 import ../things { Thing }
@@ -23,7 +23,7 @@ pub view Cards(earlier: [Band], leave_out: Size? = none, on.pick: Choice) {
       >
         <strong>{choice.title}</strong>
         <span id="option-{option}" class="terms">
-          for at, need in choice.needs key at { <Terms need={need} thread={band.threads[at]}/> }
+          for at, need in choice.needs key at { <Terms earlier={earlier} need={need} thread={band.threads[at]}/> }
           <Gifts earlier={earlier} choice={choice}/>
         </span>
       </button>
@@ -34,14 +34,14 @@ pub view Cards(earlier: [Band], leave_out: Size? = none, on.pick: Choice) {
 // A press puts new buttons under the pointer, which the rest of a double click mustn't press too.
 pub fn is_first_click(event: PointerEvent) -> Bool { event.click_count <= 1 }
 
-view Terms(need: Need, thread: Thread?) {
+view Terms(earlier: [Band], need: Need, thread: Thread?) {
   <span class="term">
     if thread is some(it) {
-      others = need.ways.filter(way => way != it.way).map(way => Text(way.thing.label))
+      others = would_also_do(earlier, need, it.way.thing).map(thing => Text(thing.label))
       <span>"{capitalized(need.label)}: "</span>
       <Chip thing={it.way.thing}/>
       if it.way.is_spent { <em class="cost">" given up"</em> }
-      <small>" ({listed(others, "or")} would also do)"</small>
+      if not others.is_empty() { <small>" ({listed(others, "or")} would also do)"</small> }
     } else {
       <span class="lack">{telling.lack(need)}</span>
     }

@@ -112,6 +112,23 @@ test "a mend's card and its detail keep what it brings apart from what she alrea
   expect tab.texts(css(".detail .gifts")) == lists
 }
 
+// What a card says of its needs and its gifts.
+fn terms_on(tab: BrowserTab, title: Str) -> List<Text> {
+  tab.texts(css("[aria-label='{title}'] .term"))
+}
+
+test "a mend's card says that a thing would also do only if she has it by then" {
+  tab = open_tab("/?life=aaaaaaaaaaaa&then=ba----------")
+  expect terms_on(tab, "Join the salt caravan")[0]
+    == "A place in the line: the mare (pathfinding would also do)"
+  tab.click(css("#row-4"))
+  expect terms_on(tab, "Go after the lost sheep")[0]
+    == "A way through the snow: pathfinding (the mare would also do)"
+  tab.click(css("#row-11"))
+  expect tab.is_disabled("Spread it for a feast")
+  expect terms_on(tab, "Spread it for a feast")[1] == "Someone who remembers: Idris"
+}
+
 test "silver that's earned twice is brought once, and spent once" {
   tab = open_tab("/?life=aabbbcabbccc&then=aabbccab-ccc")
   tab.click(css("#row-6"))

@@ -31,21 +31,32 @@ test "a choice that she can't make is closed, and says what's lacking" {
 test "a choice with two needs says what meets each, or that nothing does" {
   tab = weave(["Sit at Nana’s loom", "Ask for the cracked lute", "Learn from the dyer"])
   expect tab.texts(css("#option-0 .term"))[..2] == [
-    "A go-between: Nana (Leyla, Davit or Anush would also do)",
+    "A go-between: Nana (Anush would also do)",
     "She lacks a dowry: the loom, the bracelet or the mare.",
   ]
 }
 
 test "a choice says what it will cost, and that leaves her belongings until it's taken back" {
   tab = weave(["Follow the goats", "Bargain for a bracelet"])
-  expect tab.texts(css("#option-0 .term"))[0]
-    == "A way to win her over: the bracelet given up (fine knotting or reading would also do)"
+  expect tab.texts(css("#option-0 .term"))[0] == "A way to win her over: the bracelet given up"
   tab.click("Learn from the dyer")
   expect tab.texts(css(".belongings .chip-of"))
     == ["Idris", "Anush", "pathfinding", "haggling", "dye craft"]
   tab.click("Take back a row")
   expect tab.texts(css(".belongings .chip-of"))
     == ["Idris", "pathfinding", "haggling", "the bracelet"]
+}
+
+test "what would also do is all that she has, and nothing that she gave up" {
+  // The mare would have served for a road, but it went for her dowry.
+  tab = open_tab("/?life=aababa")
+  expect tab.texts(css("#option-1 .term"))[0] == "A road: Davit"
+  tab.visit("/?life=babb")
+  expect tab.texts(css("#option-1 .term"))[0]
+    == "A way through the snow: pathfinding (the mare would also do)"
+  tab.visit("/?life=bab")
+  expect tab.texts(css("#option-1 .term"))[0]
+    == "A way over the pass: the mare (Idris or Davit would also do)"
 }
 
 test "a double click weaves one row, and there's nothing to take back before the first" {
