@@ -86,16 +86,22 @@ pub proof fn substitutes_are_for_what_is_gone(carpet: Carpet, row: Size, swap: S
   claim has(carpet.bands[..row], swap.found) and not has(carpet.bands[..row], swap.lost)
 }
 
-// How many mends went when a lower row was changed.
-pub fn count_undone(before: Carpet, after: Carpet, changed_row: Size) -> Int {
-  var count = 0
-  for row in changed_row + 1..before.bands.size {
-    if fate(before, row) == :mended and after.bands[row].choice != before.bands[row].choice {
-      count += 1
-    }
+// The rows whose mends a change took away. One that's only mended another way isn't among them.
+pub fn undone_mends(before: Carpet, after: Carpet) -> List<Size> {
+  require before.first == after.first
+  claim every row: Size { result.has(row) == (is_mend(before, row) and not is_mend(after, row)) }
+  claim is_rising(result)
+
+  var rows = List<Size>()
+  for row in 0..before.bands.size {
+    if fate(before, row) == :mended and fate(after, row) != :mended { rows.push(row) }
   }
 
-  count
+  rows
+}
+
+spec fn is_mend(carpet: Carpet, row: Int) -> Bool {
+  is_unpicked_before(carpet, row) and carpet.bands[row].choice != carpet.first.bands[row].choice
 }
 
 // The things that she has after these bands.
@@ -167,7 +173,7 @@ pub proof fn no_mend_changes_what_happens_anyway(carpet: Carpet, row: Size, choi
   claim count_anyway(after_mend(carpet, row, choice)) == count_anyway(carpet)
 }
 
-fn after_mend(take carpet: Carpet, row: Size, choice: Choice) -> Carpet {
+pub fn after_mend(take carpet: Carpet, row: Size, choice: Choice) -> Carpet {
   _ = carpet.mend(row, choice)
   carpet
 }
@@ -204,13 +210,13 @@ pub fn mending(carpet: Carpet) -> Mending {
 }
 
 // The row comes after the unpicked one, and is neither a hole nor a mend.
-spec fn first_event_holds(carpet: Carpet, row: Int) -> Bool {
+pub spec fn first_event_holds(carpet: Carpet, row: Int) -> Bool {
   is_unpicked_before(carpet, row)
     and carpet.bands[row].holds()
     and carpet.bands[row].choice == carpet.first.bands[row].choice
 }
 
-spec fn is_rising(rows: [Size]) -> Bool {
+pub spec fn is_rising(rows: [Size]) -> Bool {
   every later in 1..rows.size { rows[later - 1] < rows[later] }
 }
 

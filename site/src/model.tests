@@ -4,6 +4,7 @@ import ./carpet { Carpet }
 import ./choices { Choice, Way }
 import ./codes
 import ./fates { Mending, Odds, count_anyway, mending, odds }
+import ./forecast { Forecast, forecast }
 import ./samples { Pick, Row, lived }
 import ./story { chapters, row_count }
 import ./things { Thing }
@@ -153,6 +154,53 @@ test "after each mend of any unpicking, the heading's figures are the model's" (
       expect_model_tallies(carpet, row)
       for (later, pick) in mends {
         if carpet.mend(later, chapters[later].choices[pick]) { expect_model_tallies(carpet, row) }
+      }
+    }
+  }
+}
+
+// Lives the carpet's choices again with a mend among them. Above it, each row has its first event
+// if that holds, or else its mend if that does.
+fn model_forecast(carpet: Carpet, row: Size, choice: Choice) -> Forecast? {
+  first = carpet.first.bands.map(band => band.choice)
+  now = carpet.bands.map(band => band.choice)
+  usual = ways_through(first, List.filled(12, none))
+  var then = copy now
+  then[row] = first[row]
+  if row == carpet.unpicked or ways_through(then, usual)[row] is not none { return none }
+  then[row] = choice
+  if ways_through(then, usual)[row] is none { return none }
+  before = ways_through(now, usual)
+  var expected = Forecast { brought_back: [], cost: [], undone: [] }
+  for later in row + 1..12 {
+    is_mend = now[later] != first[later]
+    held = not is_mend and before[later] is not none
+    then[later] = first[later]
+    holds = ways_through(then, usual)[later] is not none
+    if not holds { then[later] = now[later] }
+    if holds and not held { expected.brought_back.push(later) }
+    if held and not holds { expected.cost.push(later) }
+    if is_mend and (holds or ways_through(then, usual)[later] is none) {
+      expected.undone.push(later)
+    }
+  }
+
+  expected
+}
+
+test "whatever has been mended, each card's forecast is the model's" (
+  picks: [Pick; 12],
+  mends: [Pick; 12],
+) {
+  var carpet = Carpet(lived(picks))
+  _ = carpet.unpick(0, chapters[0].choices[(picks[0] + 1 + mends[0] % 2) % 3])
+
+  // Mending from the top down leaves the most mends above each card.
+  for mended in reverse 1..12 {
+    if not carpet.mend(mended, chapters[mended].choices[mends[mended]]) { continue }
+    for row, chapter in chapters {
+      for choice in chapter.choices {
+        expect forecast(carpet, row, choice) == model_forecast(carpet, row, choice)
       }
     }
   }

@@ -5,7 +5,7 @@ import ./bands { Band, can_weave }
 import ./carpet { Carpet }
 import ./choices { Choice }
 import ./codes
-import ./fates { count_undone }
+import ./fates { undone_mends }
 import ./life { Life }
 import ./stages { Stage }
 import ./story { chapters, row_count }
@@ -127,7 +127,7 @@ fn rework(row: Size, change: fn(edit Carpet) -> Bool) {
   :finished(carpet) = @stage else return
   var changed = copy carpet
   if not change(edit changed) { return }
-  undone = count_undone(carpet, changed, row)
+  undone = undone_mends(carpet, changed).size
   if undone == 0 {
     go_on(:finished(changed))
   } else {
