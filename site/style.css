@@ -175,6 +175,7 @@ h2.eyebrow { color: var(--madder) }
 .terms { display: grid; gap: 0.2rem }
 .term { font-size: 0.92rem; line-height: 1.4; color: var(--faded) }
 .term small { font-size: 0.82rem }
+.prospect { font-size: 0.95rem; font-style: italic; line-height: 1.3; color: var(--ink) }
 .cost { color: var(--madder) }
 .gifts .chip-of, .belongings .chip-of { margin-right: 0.6rem }
 .belongings { line-height: 2.1 }

@@ -3,6 +3,7 @@ import ./bands { Band, can_meet, source }
 import ./carpet { Carpet }
 import ./choices { Need }
 import ./fates { Fate, Mending, Odds, Substitute, fate, fates, stands_in, substitutes }
+import ./forecast { Forecast }
 import ./story { chapters }
 import ./things { Thing }
 import ./verses { listed }
@@ -79,6 +80,20 @@ pub fn effects(mending: Mending) -> List<Text> {
   }
 
   sentences
+}
+
+// What a mend would do to the rows above it.
+pub fn prospects(forecast: Forecast) -> List<Text> {
+  (back, cost, undone) = (forecast.brought_back, forecast.cost, forecast.undone)
+  var sentences = List<Text>()
+  if not back.is_empty() { sentences.push("Would bring back {ages(back)}.") }
+  if not cost.is_empty() { sentences.push("Would cost {ages(cost)}.") }
+  if not undone.is_empty() {
+    mends = if undone.size == 1 { "mend" } else { "mends" }
+    sentences.push("Would undo the {mends} at {ages(undone)}.")
+  }
+
+  if sentences.is_empty() { ["Would neither bring back nor cost a later row."] } else { sentences }
 }
 
 fn ages(rows: [Size]) -> Text { listed(rows.map(row => "{chapters[row].age}"), "and") }

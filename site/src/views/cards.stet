@@ -1,15 +1,18 @@
 // The choices that a row offers, with what each would need and bring.
 import ../bands { Band, Thread, weave }
+import ../carpet { Carpet }
 import ../choices { Choice, Need }
 import ../fates { gains, would_also_do }
+import ../forecast { forecast }
 import ../story { chapters }
 import ../telling
 import ../things { Thing }
 import ../verses { capitalized, listed }
 import ./chips { Chip, Chips }
 
-// The row is the one that follows the earlier bands.
-pub view Cards(earlier: [Band], leave_out: Size? = none, on.pick: Choice) {
+// The row is the one that follows the earlier bands. Cards that can mend it in a finished carpet
+// also say what they would do to the rows above.
+pub view Cards(earlier: [Band], carpet: Carpet? = none, leave_out: Size? = none, on.pick: Choice) {
   <div class="cards">
     for option, choice in chapters[earlier.size].choices key option {
       if option == leave_out { continue }
@@ -23,8 +26,13 @@ pub view Cards(earlier: [Band], leave_out: Size? = none, on.pick: Choice) {
       >
         <strong>{choice.title}</strong>
         <span id="option-{option}" class="terms">
-          for at, need in choice.needs key at { <Terms earlier={earlier} need={need} thread={band.threads[at]}/> }
+          for at, need in choice.needs key at {
+            <Terms earlier={earlier} need={need} thread={band.threads[at]}/>
+          }
           <Gifts earlier={earlier} choice={choice}/>
+          if carpet is some(standing) and forecast(standing, earlier.size, choice) is some(it) {
+            for sentence in telling.prospects(it) { <span class="prospect">{sentence}</span> }
+          }
         </span>
       </button>
     }

@@ -91,6 +91,7 @@ view Alternatives(carpet: Carpet, row: Size) {
       <p>{chapters[row].prompt}</p>
       <Cards
         earlier={earlier}
+        carpet={carpet}
         leave_out={option_number(row, band.choice)}
         on.pick={if is_unpicking { session.unpick(row, value) } else { session.mend(row, value) }}
       />
