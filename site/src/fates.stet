@@ -279,7 +279,7 @@ spec fn is_unmended(carpet: Carpet) -> Bool {
 }
 
 // There's one carpet for each way to unpick one of the first six rows, with nothing mended.
-fn other_lives(first: Life) -> List<Carpet> {
+pub fn other_lives(first: Life) -> List<Carpet> {
   claim result.map(unpicking) == unpickings_below(first, min(6, first.bands.size))
   claim every carpet in result { carpet.first == first and is_unmended(carpet) }
 

@@ -3,8 +3,9 @@
 import ./carpet { Carpet }
 import ./choices { Choice, Way }
 import ./codes
-import ./fates { Mending, Odds, count_anyway, mending, odds }
+import ./fates { Fate, Mending, Odds, count_anyway, mending, odds }
 import ./forecast { Forecast, forecast }
+import ./sampler { Line, in_every_life, lines, most_hung_on }
 import ./samples { Pick, Row, lived }
 import ./story { chapters, row_count }
 import ./things { Thing }
@@ -204,4 +205,46 @@ test "whatever has been mended, each card's forecast is the model's" (
       }
     }
   }
+}
+
+fn model_lines(first: [Choice]) -> List<Line> {
+  usual = ways_through(first, List.filled(12, none))
+  var expected = List<Line>()
+  for row in 0..6 {
+    for choice in chapters[row].choices {
+      var other: List<Choice> = first
+      other[row] = choice
+      taken = ways_through(other, usual)
+      if choice == first[row] or taken[row] is none { continue }
+      var fates = List.filled(row, Fate.untouched) + [Fate.unpicked]
+      for later in row + 1..12 {
+        fates.push(match taken[later] {
+          none => :hole
+          some(ways) => if ways == usual[later] { :held } else { :substituted }
+        })
+      }
+
+      anyway = taken[row + 1..].count(ways => ways is not none)
+      expected.push(Line { row, choice, fates, anyway })
+    }
+  }
+
+  expected
+}
+
+test "the sampler of any life is the model's, above and below its lines too" (picks: [Pick; 12]) {
+  life = lived(picks)
+  expected = model_lines(life.bands.map(band => band.choice))
+  expect lines(life) == expected
+
+  var most = 1, hung_on = List<Size>(), always: List<Size> = [6, 7, 8, 9, 10, 11]
+  for line in expected {
+    holes = 11 - line.row - line.anyway
+    if holes > most { hung_on.clear() }
+    most = max(most, holes)
+    if holes == most and not hung_on.has(line.row) { hung_on.push(line.row) }
+    always.retain(row => line.fates[row] != :hole)
+  }
+
+  expect most_hung_on(expected) == hung_on and in_every_life(life) == always
 }
