@@ -211,8 +211,8 @@ h2.eyebrow { color: var(--madder) }
 .legend { display: flex; flex-wrap: wrap; gap: 0 0.9rem; margin: 0; padding: 0; list-style: none; font-size: 0.92rem }
 .legend li { margin: 0 }
 .legend li::before, .changes li::before { content: ""; display: inline-block; width: 0.7em; height: 0.7em; margin-right: 0.35em; border-radius: 2px }
-.strip span, .legend li::before, .changes li::before { background: var(--fate); transition: background 0.6s }
-.strip .hole, .legend .hole::before { color: var(--madder); background: none; outline: 1.5px dashed var(--madder); outline-offset: -1.5px }
+.strip span, .fate, .legend li::before, .changes li::before { background: var(--fate); transition: background 0.6s }
+.strip .hole, .fate.hole, .legend .hole::before { color: var(--madder); background: none; outline: 1.5px dashed var(--madder); outline-offset: -1.5px }
 
 .changes { margin: 0; padding: 0; list-style: none; font-size: 0.95rem }
 .changes:empty { display: none }
@@ -228,16 +228,39 @@ h2.eyebrow { color: var(--madder) }
 /* The tools, and the whole song */
 
 .tools { display: flex; flex-wrap: wrap; justify-content: space-around; padding: 0.3rem; background: #ebdfc4; border-top: 1px solid var(--rule) }
-.tools button { gap: 0.25rem; padding-inline: 0.25rem; font-size: 0.85rem }
+.tools > button { gap: 0.25rem; padding-inline: 0.25rem; font-size: 0.85rem }
+.tools > .other-lives { color: var(--madder) }
 .toasts { --toasts-inset: auto auto 1rem 1rem }
 
-dialog:has(.song) { width: min(36rem, 100vw - 1.5rem); max-width: none; color: var(--ink); background: var(--paper) }
+/* Six buttons only fit across a narrow panel if each has its name under its icon. */
+.tools { container-type: inline-size }
+
+@container (max-width: 27rem) {
+  .tools:has(.other-lives) > button { flex-direction: column; gap: 0; height: auto; min-height: 0; padding-block: 0; font-size: 0.8rem; line-height: 1.15 }
+}
+
+dialog:has(.song, .sampler) { width: min(36rem, 100vw - 1.5rem); max-width: none; color: var(--ink); background: var(--paper) }
 .song { display: grid; gap: 1.5rem }
-.song header { display: flex; align-items: center; justify-content: space-between }
+.song header, .sampler header { display: flex; align-items: center; justify-content: space-between }
 .song section { display: grid; gap: 0.35rem }
 .song :is(h2, h3, p, blockquote) { margin: 0 }
-.song h2 { font-size: 1.8rem; color: var(--madder) }
+.song h2, .sampler h2 { font-size: 1.8rem; color: var(--madder) }
 .difference { justify-self: start; padding: 0.05em 0.4em; font-size: 0.88rem; background: #f3d68e; border-radius: 3px }
+
+/* The sampler of her other lives */
+
+dialog:has(.sampler) { width: min(44rem, 100vw - 1rem); padding: clamp(0.6rem, 2.5vw, 1.4rem) }
+.sampler { --cell: clamp(0.8rem, 4vw, 1.9rem); display: grid; grid-template-columns: minmax(0, 1fr); gap: 0.6rem }
+.sampler :is(h2, p, .icon) { margin: 0 }
+.sampler .data-table { margin: 0; padding: 0 }
+.sampler table { width: 100%; min-width: 0; table-layout: fixed; font-size: clamp(0.75rem, 3.3vw, 1rem) }
+.sampler :is(th, td) { width: var(--cell); padding: 0.2rem 1px; line-height: 1.15; text-align: center; background: none; border-color: var(--rule) }
+.sampler th { font-size: 0.85em; color: var(--faded) }
+.sampler td { height: 2.2rem }
+.sampler :is(th, td):first-child { width: calc(var(--cell) + 0.3rem); color: var(--faded) }
+.sampler :is(th, td):nth-child(2) { width: auto; text-align: start; white-space: normal }
+.sampler :is(th, td):last-child { width: calc(var(--cell) + 2.3rem); text-align: end }
+.fate { display: block; height: 1.4rem; border-radius: 3px }
 
 /* On a phone, the loom is a window above the panel, which follows the row that's in hand. */
 

@@ -89,7 +89,10 @@ pub proof fn substitutes_are_for_what_is_gone(carpet: Carpet, row: Size, swap: S
 // The rows whose mends a change took away. One that's only mended another way isn't among them.
 pub fn undone_mends(before: Carpet, after: Carpet) -> List<Size> {
   require before.first == after.first
-  claim every row: Size { result.has(row) == (is_mend(before, row) and not is_mend(after, row)) }
+  claim every row: Size {
+    result.has(row) == (is_mend(before, row) and not is_mend(after, row))
+  }
+
   claim is_rising(result)
 
   var rows = List<Size>()

@@ -4,6 +4,7 @@ import ./carpet { Carpet }
 import ./choices { Need }
 import ./fates { Fate, Mending, Odds, Substitute, fate, fates, stands_in, substitutes }
 import ./forecast { Forecast }
+import ./life { Life }
 import ./story { chapters }
 import ./things { Thing }
 import ./verses { listed }
@@ -94,6 +95,26 @@ pub fn prospects(forecast: Forecast) -> List<Text> {
   }
 
   if sentences.is_empty() { ["Would neither bring back nor cost a later row."] } else { sentences }
+}
+
+// The sentence above the sampler's lines.
+pub fn hung_on(rows: [Size]) -> Text {
+  match rows.size {
+    0 => "Nothing hung on any one choice."
+    1 => "Most hung on her choice at {ages(rows)}."
+    else => "Most hung on her choices at {ages(rows)}."
+  }
+}
+
+// The sentence below them, if any rows are in every life.
+pub fn constants(first: Life, rows: [Size]) -> Text? {
+  if rows.is_empty() { return none }
+  marked = rows.map(row => {
+    mark = if first.bands[row].choice.needs.is_empty() { " (needs nothing)" } else { "" }
+    "{chapters[row].age}{mark}"
+  })
+
+  "In every life: {listed(marked, "and")}."
 }
 
 fn ages(rows: [Size]) -> Text { listed(rows.map(row => "{chapters[row].age}"), "and") }

@@ -12,7 +12,12 @@ import ./chips { Chip, Chips }
 
 // The row is the one that follows the earlier bands. Cards that can mend it in a finished carpet
 // also say what they would do to the rows above.
-pub view Cards(earlier: [Band], carpet: Carpet? = none, leave_out: Size? = none, on.pick: Choice) {
+pub view Cards(
+  earlier: [Band],
+  carpet: read Carpet? = none,
+  leave_out: Size? = none,
+  on.pick: Choice,
+) {
   <div class="cards">
     for option, choice in chapters[earlier.size].choices key option {
       if option == leave_out { continue }

@@ -6,6 +6,7 @@ import ../picture
 import ../session
 import ../voice
 import ./cards { is_first_click }
+import ./other_lives { OtherLives }
 import ./song { Song }
 
 action save_picture() {
@@ -36,6 +37,7 @@ pub view Tools() {
   live is_bare = session.on_loom.is_empty()
 
   <footer class="tools">
+    if session.stage is :finished(carpet) { <OtherLives carpet={carpet}/> }
     <button class="ghost small" aria-pressed={voice.is_on} on.click={voice.toggle()}>
       <Icon name={if voice.is_on { icons.volume_2 } else { icons.volume_x }}/>"Sound"
     </button>
