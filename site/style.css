@@ -104,7 +104,7 @@ main {
 
 .panel section { display: grid; gap: 0.65rem }
 .panel :is(h1, h2, h3, p, blockquote) { margin: 0 }
-#heading, #detail, #sung { outline: none }
+#heading, #detail, #sung, #alternatives { outline: none }
 .panel h2:not(.eyebrow) { font-size: 1.5rem; line-height: 1.15; letter-spacing: -0.01em }
 .panel button:not(.plain, .primary, .ghost) { color: var(--ink); background: #e8dabb }
 .panel button:not(.plain, .primary):enabled:hover { background: #dfcda6 }
@@ -258,8 +258,13 @@ dialog:has(.sampler) { width: min(44rem, 100vw - 1rem); padding: clamp(0.6rem, 2
 .sampler th { font-size: 0.85em; color: var(--faded) }
 .sampler td { height: 2.2rem }
 .sampler :is(th, td):first-child { width: calc(var(--cell) + 0.3rem); color: var(--faded) }
-.sampler :is(th, td):nth-child(2) { width: auto; text-align: start; white-space: normal }
-.sampler :is(th, td):last-child { width: calc(var(--cell) + 2.3rem); text-align: end }
+.sampler :is(th, td):nth-child(2) { width: auto; padding-left: 0.25rem; text-align: start; white-space: normal }
+.sampler :is(th, td):last-child { width: calc(var(--cell) + 2.6rem); padding-right: 0.25rem; text-align: end }
+.sampler .row-link { text-align: start }
+.sampler tr:has(.row-link):hover td { background: #ebdfc4 }
+.sampler tr:has([aria-current=true]) td { background: #fffaf0 }
+.sampler tr:has([aria-current=true]) td:first-child { color: var(--paper); background: var(--madder) }
+.sampler [aria-current=true] { font-weight: 700; color: var(--madder) }
 .fate { display: block; height: 1.4rem; border-radius: 3px }
 
 /* On a phone, the loom is a window above the panel, which follows the row that's in hand. */
@@ -277,6 +282,19 @@ dialog:has(.sampler) { width: min(44rem, 100vw - 1rem); padding: clamp(0.6rem, 2
   .prompt, .verse, .option strong, .panel .welcome { font-size: 1.02rem }
   .panel .welcome { gap: 0.7rem }
   .toasts { --toasts-inset: 1rem 1rem auto 1rem }
+}
+
+/* The way to a hole's mends waits at the foot of a phone's panel, if there's room to clear the verse. */
+.to-mends { display: none; flex: none }
+#cards { scroll-margin-block: 0.6rem }
+
+@media (max-width: 56rem), (max-height: 30rem) {
+  .to-mends { display: inline-flex }
+}
+
+@media (max-width: 56rem) and (min-height: 40rem) {
+  .to-mends { position: sticky; bottom: 0; box-shadow: 0 0.5rem 0.4rem 0.9rem var(--paper) }
+  .panel:has(.to-mends) { scroll-padding-bottom: 4rem }
 }
 
 /* Where the rows' names don't fit, each keeps its age, underlined in the color of its fate. */

@@ -281,6 +281,65 @@ test "on any screen, each press brings its verse into sight, with the heading th
   }
 }
 
+fn open_on_phone(address: Str) -> BrowserTab {
+  tab = open_blank_tab()
+  tab.set_reduced_motion(true)
+  tab.resize(390, 800)
+  tab.visit(address)
+  tab
+}
+
+fn expect_way_to_mends(tab: BrowserTab, age: Int) {
+  expect tab.texts(css(".to-mends")) == ["Mend the hole at {age}"]
+  expect is_in_sight(tab, ".to-mends")
+  for part in [".sung .verse", "#heading"] {
+    expect is_in_sight(tab, part)
+    expect not tab.bounding_box(css(part)).overlaps(tab.bounding_box(css(".to-mends")))
+  }
+}
+
+test "on a phone, a button beneath the verse and the heading leads to the next hole's cards" {
+  tab = open_on_phone("{home_life}&then=baba--------")
+  tab.click("Go after the lost sheep")
+  expect_way_to_mends(tab, 35)
+  expect not is_in_sight(tab, "[aria-label='Trade at the sea myself']")
+  tab.click("Mend the hole at 35")
+  expect is_in_sight(tab, "[aria-label='Trade at the sea myself']") and is_in_sight(tab, "#cards")
+  expect tab.is_focused(css("#alternatives"))
+  expect tab.address() == "{home_life}&then=bababa-aaaaa"
+  tab.click("Trade at the sea myself")
+  expect tab.count(css(".to-mends")) == 0
+}
+
+test "the way to the mends is in sight however the lowest hole comes up, and only then" {
+  set_time_limit(120s)
+  tab = open_on_phone("{home_life}&then=bababa-aaaaa")
+  expect_way_to_mends(tab, 35)
+  for (away, back) in [
+    (css("#row-6"), "Close this row"),
+    ("See the first carpet", "See the first carpet"),
+  ] {
+    tab.click(away)
+    expect tab.count(css(".to-mends")) == 0
+    tab.click(back)
+    expect_way_to_mends(tab, 35)
+  }
+
+  tab.click("Mend the hole at 35")
+  tab.click("Other lives")
+  tab.click("Walk with the pilgrims")
+  expect_way_to_mends(tab, 41)
+  tab.click("Mend the hole at 41")
+  tab.back()
+  expect_way_to_mends(tab, 35)
+
+  // This leaves a verse of four lines, and both sentences on mending.
+  tab.visit("/?life=abacccacabca&then=acacccac-bc-")
+  tab.click("Buy him back")
+  expect tab.count(css(".sung .verse p")) == 4 and tab.count(css(".mending")) == 2
+  expect_way_to_mends(tab, 56)
+}
+
 test "nothing that's pressed at random makes the page panic" {
   set_time_limit(120s)
   tab = open_tab(each("/", "{home_life}&then=bababa-aaaaa"))

@@ -115,6 +115,34 @@ pub fn Carpet.restore(edit self) {
   if @unpicked is some(row) { _ = @unpick(row, copy @first.bands[row].choice) }
 }
 
+pub fn Carpet.is_unpicked_to(self, row: Size, choice: Choice) -> Bool {
+  @unpicked == row and @bands[row].choice == choice
+}
+
+// Goes from any unpicking to another, by putting the first choice back and then unpicking the row.
+// The present unpicking is refused, so that it keeps its mends.
+pub fn Carpet.switch_to(edit self, row: Size, choice: Choice) -> Bool {
+  claim result
+    == (row < 6
+      and row < @bands.size
+      and can_weave(@first.bands[..row], choice)
+      and not (old @unpicked == row and (old @bands)[row].choice == choice))
+  claim if not result { identical(self, old self) }
+  claim @first == old @first
+  claim if result {
+    every other, band in @bands {
+      band.choice == if other == row { choice } else { @first.bands[other].choice }
+    }
+  }
+
+  if @is_unpicked_to(row, choice) { return false }
+  var other = copy self
+  other.restore()
+  if not other.unpick(row, choice) { return false }
+  self = other
+  true
+}
+
 // The carpet as the unpicking left it, before any mending.
 pub fn Carpet.unmended(self) -> Carpet {
   claim result.first == @first and result.unpicked == @unpicked

@@ -97,3 +97,18 @@ test "putting the first choice back undoes the substitutes and the mends" {
   expect carpet.unpick(0, gaining([:mare]))
   expect carpet == start
 }
+
+test "switching to another unpicking drops the mends, and a switch that's refused keeps them" {
+  start = finished([gaining([:mare]), needing([:mare]), gaining([:lute])])
+  var carpet = copy start
+  expect carpet.switch_to(0, gaining([:nana]))
+  expect carpet.mend(1, gaining([:silver]))
+  mended = copy carpet
+  expect not carpet.switch_to(0, gaining([:nana]))
+  expect not carpet.switch_to(2, needing([:silver]))
+  expect carpet == mended
+
+  // The mare is hers again once the first choice is back.
+  expect carpet.switch_to(2, spending([:mare]))
+  expect outline(carpet) == "GUS" and carpet.bands[..2] == start.bands[..2]
+}

@@ -27,6 +27,27 @@ spec fn shows(line: Line, carpet: Carpet) -> Bool {
     and line.anyway == count_anyway(carpet)
 }
 
+// Whatever is unpicked or mended now, a press on a line gives the carpet that the line was read
+// from. The marked line changes nothing, and is that carpet with the mends left out.
+pub proof fn a_press_gives_its_line(carpet: Carpet, at: Size) {
+  require at < lines(carpet.first).size
+
+  spec line = lines(carpet.first)[at]
+  spec after = after_press(carpet, line)
+  claim if carpet.is_unpicked_to(line.row, line.choice) {
+    identical(after, carpet) and shows(line, carpet.unmended())
+  } else {
+    shows(line, after)
+  }
+
+  claim line.anyway == count_anyway(after)
+}
+
+fn after_press(take carpet: Carpet, line: Line) -> Carpet {
+  _ = carpet.switch_to(line.row, line.choice)
+  carpet
+}
+
 // A row's odds can be read down its column.
 pub proof fn columns_give_the_odds(first: Life, row: Size) {
   require row < first.bands.size

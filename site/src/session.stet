@@ -94,6 +94,8 @@ pub fn let_her_finish() {
 
 pub fn unpick(row: Size, choice: Choice) { rework(row, carpet => carpet.unpick(row, choice)) }
 
+pub fn switch_to(row: Size, choice: Choice) { rework(row, carpet => carpet.switch_to(row, choice)) }
+
 pub fn mend(row: Size, choice: Choice) { rework(row, carpet => carpet.mend(row, choice)) }
 
 pub fn restore() {

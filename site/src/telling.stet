@@ -5,6 +5,7 @@ import ./choices { Need }
 import ./fates { Fate, Mending, Odds, Substitute, fate, fates, stands_in, substitutes }
 import ./forecast { Forecast }
 import ./life { Life }
+import ./sampler { Line }
 import ./story { chapters }
 import ./things { Thing }
 import ./verses { listed }
@@ -96,6 +97,20 @@ pub fn prospects(forecast: Forecast) -> List<Text> {
 
   if sentences.is_empty() { ["Would neither bring back nor cost a later row."] } else { sentences }
 }
+
+// What a screen reader hears of a line of the sampler, after its choice.
+pub fn summary(line: Line) -> Text {
+  holes = line.holes()
+  gaps = match holes.size {
+    0 => "No holes."
+    1 => "A hole at {ages(holes)}."
+    else => "Holes at {ages(holes)}."
+  }
+
+  "At {chapters[line.row].age}. {share(line)} would happen anyway. {gaps}"
+}
+
+pub fn share(line: Line) -> Text { "{line.anyway} of {line.fates.size - line.row - 1}" }
 
 // The sentence above the sampler's lines.
 pub fn hung_on(rows: [Size]) -> Text {

@@ -18,7 +18,7 @@ pub view Cards(
   leave_out: Size? = none,
   on.pick: Choice,
 ) {
-  <div class="cards">
+  <div id="cards" class="cards">
     for option, choice in chapters[earlier.size].choices key option {
       if option == leave_out { continue }
       band = weave(earlier, choice)

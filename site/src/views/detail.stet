@@ -77,7 +77,7 @@ view Alternatives(carpet: Carpet, row: Size) {
   <section>
     if is_unpicking or carpet.can_mend(row) {
       others = chapters[row].choices.filter(choice => choice != band.choice)
-      <h3 class="eyebrow">
+      <h3 id="alternatives" class="eyebrow" tabindex="-1">
         if not others.any(choice => can_weave(earlier, choice)) {
           "Nothing else was open to her then"
         } else if is_unpicking {

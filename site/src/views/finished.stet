@@ -22,12 +22,25 @@ pub view Finished(carpet: Carpet) {
   if session.is_comparing {
     <p class="aside">"The loom is showing the first carpet. Press again for the rewoven one."</p>
   } else if session.focus is some(row) {
+    if session.selected is none { <WayToMends row={row}/> }
     <Detail key={row} carpet={carpet} row={row}/>
   } else if carpet.unpicked is none {
     <Invitation carpet={carpet}/>
   } else {
     <Reckoning carpet={carpet}/>
   }
+}
+
+// On a phone, the cards of a hole that comes up by itself are out of sight, so this leads to them.
+view WayToMends(row: Size) {
+  fn show_mends() {
+    Window.focus("alternatives")
+    Window.scroll_into_view("cards")
+  }
+
+  <button class="primary to-mends" on.click={if is_first_click(event) { show_mends() }}>
+    <Icon name={icons.arrow_down}/>"Mend the hole at {chapters[row].age}"
+  </button>
 }
 
 view Invitation(carpet: Carpet) {

@@ -6,8 +6,10 @@ import widgets/dialog { Dialog }
 import ../carpet { Carpet }
 import ../fates { Fate }
 import ../sampler { Line, in_every_life, lines, most_hung_on }
+import ../session
 import ../story { chapters, row_count }
 import ../telling
+import ./cards { is_first_click }
 
 pub view OtherLives(carpet: Carpet) {
   var is_open = false
@@ -37,6 +39,11 @@ view Sampler(carpet: Carpet, on.close) {
   live entries = List.filled_by(@all.size, at => Entry { at })
   live table = data_table.table(@entries, entry => "{entry.at}", columns())
 
+  fn press(line: Line) {
+    session.switch_to(line.row, line.choice)
+    on.close()
+  }
+
   <Dialog aria-label="Her other lives" on.close={on.close()}>
     <article class="sampler">
       <header>
@@ -46,17 +53,28 @@ view Sampler(carpet: Carpet, on.close) {
         </button>
       </header>
       <p class="hung-on">{telling.hung_on(most_hung_on(@all))}</p>
+      <p class="aside">"Press a line to weave that life."</p>
       <data_table.Table table={@table} label="The ways to unpick the first carpet" cards={false}>
         view cell(entry, field) {
           line = @all[entry.at]
           match field {
             "age" => "{chapters[line.row].age}"
-            "choice" => "{line.choice.title}"
-            "anyway" => "{line.anyway} of {row_count - 1 - line.row}"
+            "choice" => <button
+              class="plain row-link"
+              aria-current={carpet.is_unpicked_to(line.row, line.choice)}
+              aria-describedby="line-{entry.at}"
+              on.click={if is_first_click(event) { press(line) }}
+            >
+              {line.choice.title}
+            </button>
+            "anyway" => "{telling.share(line)}"
             else => <Cell line={line} row={field.to_int() else panic("it isn't a row's column")}/>
           }
         }
       </data_table.Table>
+      for at, line in @all key at {
+        <p id="line-{at}" class="sr-only" aria-hidden="true">{telling.summary(line)}</p>
+      }
       <ul class="legend">
         for kind in [Fate.held, :substituted, :hole] { <li class={kind.name}>{kind.label}</li> }
       </ul>

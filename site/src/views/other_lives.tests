@@ -106,3 +106,88 @@ test "the sampler fits a phone, with each age over its column" {
     expect cell.width >= 10.0
   }
 }
+
+fn marked(tab: BrowserTab) -> List<Text> { tab.texts(css(".sampler [aria-current=true]")) }
+
+fn undid(count: Str) -> Text {
+  "That undid {count}. Your browser’s Back button brings the last carpet back."
+}
+
+test "pressing a line weaves that life, and it's marked from then on" {
+  tab = open_sampler("/?life=aaabbbaacbac")
+  expect marked(tab) == []
+  tab.click("Ask for the cracked lute")
+  expect tab.count(css(".sampler")) == 0 and tab.count(css(".toast")) == 0
+  expect tab.address() == "/?life=aaabbbaacbac&then=aca---a-cb-c"
+  expect tab.texts(css("#heading")) == ["5 of the 10 later rows would have happened anyway"]
+  expect tab.is_focused(css("#sung"))
+    and tab.texts(css("#sung")) == ["At 11 · Ask for the cracked lute"]
+  tab.click("Other lives")
+  expect marked(tab) == ["Ask for the cracked lute"]
+}
+
+test "pressing the marked line only shuts the sampler" {
+  tab = open_tab(mended)
+  tab.click(each(css("#row-4"), "See the first carpet"))
+  before = tab.screen()
+  tab.click("Other lives")
+  expect marked(tab) == ["Follow the goats"]
+  tab.click("Follow the goats")
+  expect tab.screen() == before and tab.address() == mended
+}
+
+test "another row's line puts the first choice back, and one Back restores the mends below it" {
+  tab = open_sampler(mended)
+  tab.click("Walk with the pilgrims")
+  expect tab.address() == "/?life=aaaaaaaaaaaa&then=aaaaaca-aaaa"
+  expect tab.texts(css("#heading")) == ["5 of the 6 later rows would have happened anyway"]
+  expect tab.texts(css("#row-0 .title")) == ["Sit at Nana’s loom"]
+  expect tab.is_visible(undid("2 mends"))
+  tab.back()
+  expect tab.address() == mended and tab.count(css(".note.mended")) == 2
+}
+
+test "a mend is undone even by the line that has its own row and choice" {
+  tab = open_sampler("/?life=aaaaaaaaaaaa&then=baba--------")
+  tab.click("Join the salt caravan")
+  expect tab.address() == "/?life=aaaaaaaaaaaa&then=aaba--a---a-"
+  expect tab.is_visible(undid("1 mend"))
+}
+
+test "a double click on a line doesn't go on to press what's under the sampler" {
+  tab = open_sampler(mended)
+  tab.double_click("Walk with the pilgrims")
+  expect tab.address() == "/?life=aaaaaaaaaaaa&then=aaaaaca-aaaa"
+  expect tab.count(css(".rows [aria-pressed=true]")) == 0
+}
+
+test "a screen reader hears a line's age, its count and its holes" {
+  tab = open_sampler("/?life=aaabbbaacbac")
+  for (title, words) in [
+    ("Follow the goats", "At 7. 6 of 11 would happen anyway. Holes at 15, 19, 29, 35 and 66."),
+    ("Join the salt caravan", "At 15. 9 of 9 would happen anyway. No holes."),
+    ("Walk with the pilgrims", "At 29. 5 of 6 would happen anyway. A hole at 66."),
+  ] {
+    id = tab.attribute(title, "aria-describedby") else panic("{title} has no description")
+    expect tab.texts(css("#{id}")) == [words]
+  }
+}
+
+test "each line foretells the strip and the heading that a press anywhere on it gives" {
+  set_time_limit(120s)
+  tab = open_blank_tab()
+  tab.set_reduced_motion(true)
+  tab.visit("/?life=bbbbbabbccaa&then=cb---cabccb-")
+  tab.click("Other lives")
+  kinds = [Fate.held, :substituted, :hole]
+  for line, share in column_texts(tab, 14) {
+    foretold = kinds.map(kind => ages_with(tab, line, kind))
+    tab.point_at(css(".sampler tbody tr:nth-child({line + 1})"), 500.0, 15.0)
+    tab.pointer_down()
+    tab.pointer_up()
+    expect kinds.map(kind => tab.texts(css(".strip .{kind.name}"))) == foretold
+    expect tab.texts(css("#heading"))
+      == ["{share.replace("of", "of the")} later rows would have happened anyway"]
+    tab.click("Other lives")
+  }
+}
