@@ -245,11 +245,11 @@ pub fn odds(first: Life) -> List<Odds> {
   all
 }
 
-spec fn is_unpicked_before(carpet: Carpet, row: Int) -> Bool {
+pub spec fn is_unpicked_before(carpet: Carpet, row: Int) -> Bool {
   carpet.unpicked is some(unpicked) and unpicked < row < carpet.bands.size
 }
 
-spec fn happens_anyway(carpet: Carpet, row: Int) -> Bool {
+pub spec fn happens_anyway(carpet: Carpet, row: Int) -> Bool {
   is_unpicked_before(carpet, row) and can_weave(carpet.bands[..row], carpet.first.bands[row].choice)
 }
 
@@ -285,6 +285,7 @@ spec fn is_unmended(carpet: Carpet) -> Bool {
 pub fn other_lives(first: Life) -> List<Carpet> {
   claim result.map(unpicking) == unpickings_below(first, min(6, first.bands.size))
   claim every carpet in result { carpet.first == first and is_unmended(carpet) }
+  claim every carpet in result { carpet.unpicked is not none }
 
   var carpets = List<Carpet>()
   for row in 0..min(early_rows, first.bands.size) {

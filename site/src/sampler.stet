@@ -1,7 +1,10 @@
 // Her other lives side by side. They come from the first life alone, so no mend can change them.
-import ./carpet { Carpet, early_rows }
+import ./bands { can_weave }
+import ./carpet { Carpet, early_rows, same_choices_give_same_carpet }
 import ./choices { Choice }
-import ./fates { Fate, count_anyway, fates, is_rising, odds, other_lives }
+import ./fates {
+  Fate, count_anyway, fates, happens_anyway, is_rising, is_unpicked_before, odds, other_lives,
+}
 import ./life { Life }
 
 // One way to unpick the first carpet, and the fate that it gives every row.
@@ -41,6 +44,15 @@ pub proof fn a_press_gives_its_line(carpet: Carpet, at: Size) {
   }
 
   claim line.anyway == count_anyway(after)
+
+  other = other_lives(carpet.first)[at]
+  prove shows(line, other) and other.first == carpet.first
+  if carpet.is_unpicked_to(line.row, line.choice) {
+    same_choices_give_same_carpet(other, carpet.unmended())
+  } else {
+    prove can_weave(carpet.first.bands[..line.row], line.choice)
+    same_choices_give_same_carpet(other, after)
+  }
 }
 
 fn after_press(take carpet: Carpet, line: Line) -> Carpet {
@@ -53,6 +65,17 @@ pub proof fn columns_give_the_odds(first: Life, row: Size) {
   require row < first.bands.size
   claim odds(first)[row].out_of == lines(first).count(line => line.row < row)
   claim odds(first)[row].kept == lines(first).count(line => line.fates[row].is_kept)
+
+  (all, carpets) = (lines(first), other_lives(first))
+  prove every done in 0..=all.size {
+    all[..done].count(line => line.row < row)
+      == carpets[..done].count(carpet => is_unpicked_before(carpet, row))
+  }
+
+  prove every done in 0..=all.size {
+    all[..done].count(line => line.fates[row].is_kept)
+      == carpets[..done].count(carpet => happens_anyway(carpet, row))
+  }
 }
 
 pub fn Line.holes(self) -> List<Size> {
