@@ -288,12 +288,8 @@ dialog:has(.sampler) { width: min(44rem, 100vw - 1rem); padding: clamp(0.6rem, 2
 .to-mends { display: none; flex: none }
 #cards { scroll-margin-block: 0.6rem }
 
-@media (max-width: 56rem), (max-height: 30rem) {
-  .to-mends { display: inline-flex }
-}
-
 @media (max-width: 56rem) and (min-height: 40rem) {
-  .to-mends { position: sticky; bottom: 0; box-shadow: 0 0.5rem 0.4rem 0.9rem var(--paper) }
+  .to-mends { display: inline-flex; position: sticky; bottom: 0; box-shadow: 0 0.5rem 0.4rem 0.9rem var(--paper) }
   .panel:has(.to-mends) { scroll-padding-bottom: 4rem }
 }
 
