@@ -48,7 +48,7 @@ fn swatches(tab: BrowserTab, rows: Int) -> List<TestColor> {
 // Reads a knot from every line of the canvas, going across as it goes up, and returns the lines
 // where it isn't the chart's.
 fn lines_unlike_chart(tab: BrowserTab, code: Str) -> List<Int> {
-  knots = chart.chart(spelled("aaaaaaaaaaaa", code).bands)
+  knots = chart.of_carpet(spelled("aaaaaaaaaaaa", code))
   size = tab.bounding_box(css("#knots")).width / 153.0
   var unlike = List<Int>()
   for line in 0..198 {

@@ -5,6 +5,7 @@ import ./carpet { Carpet, first_choices_give_first_carpet }
 import ./choices { Choice }
 import ./codes { option_number }
 import ./dyes { Dye }
+import ./fates
 import ./figures { Figure }
 import ./story { chapters, row_count }
 
@@ -41,11 +42,11 @@ pub fn ground(row: Size, option: Size) -> Dye { grounds[row % 2][option] }
 // How many knots lie below a row.
 pub spec fn start_of(row: Int) -> Int { (border + row * band_height) * width }
 
-// The knots depend on nothing but the bands, and each band's on nothing but that band.
-pub fn chart(bands: [Band]) -> Knots {
+// A band's knots depend on nothing but that band, and whether it and the one below are mends.
+pub fn chart(bands: [Band], mends: [Size] = []) -> Knots {
   claim result.size == width * height and result[..start_of(0)] == end_knots(0)
   claim every row, band in bands {
-    result[start_of(row)..start_of(row + 1)] == band_knots(row, band)
+    result[start_of(row)..start_of(row + 1)] == band_knots(row, band, darn(mends, row))
   }
 
   var knots = end_knots(0)
@@ -53,7 +54,7 @@ pub fn chart(bands: [Band]) -> Knots {
     invariant row <= row_count
     invariant knots.size == start_of(row) and knots[..start_of(0)] == end_knots(0)
 
-    knots.append(band_knots(row, band))
+    knots.append(band_knots(row, band, darn(mends, row)))
   }
 
   if bands.size == row_count { knots.append(end_knots(height - border)) }
@@ -61,9 +62,11 @@ pub fn chart(bands: [Band]) -> Knots {
   knots
 }
 
+pub fn of_carpet(carpet: Carpet) -> Knots { chart(carpet.bands, mends: fates.mends(carpet)) }
+
 pub proof fn first_choices_give_first_knots(carpet: Carpet) {
   claim if every row, band in carpet.bands { band.choice == carpet.first.bands[row].choice } {
-    chart(carpet.bands) == chart(carpet.first.bands)
+    of_carpet(carpet) == chart(carpet.first.bands)
   }
 
   // The bands are the same, and the chart is made from nothing else.
@@ -82,17 +85,18 @@ pub fn change_leaves_earlier_knots(
 
   var changed = copy carpet
   is_made = if is_mend { changed.mend(row, choice) } else { changed.unpick(row, choice) }
-  (before, after) = (chart(carpet.bands), chart(changed.bands))
-  proof if is_made { same_bands_give_same_knots(carpet.bands, changed.bands, row) }
+  (before, after) = (of_carpet(carpet), of_carpet(changed))
+  proof if is_made { same_bands_give_same_knots(carpet, changed, row) }
   proof_only(
     if is_made { after[..start_of(row)] == before[..start_of(row)] } else { after == before }
   )
 }
 
-// Two charts agree on every knot below the first row in which their bands differ.
-pub proof fn same_bands_give_same_knots(before: [Band], after: [Band], row: Size) {
-  require row <= before.size and row <= after.size and before[..row] == after[..row]
-  claim if chart(before) returns old_knots and chart(after) returns new_knots {
+// Two carpets of one life agree on every knot below the first row in which their bands differ.
+pub proof fn same_bands_give_same_knots(before: Carpet, after: Carpet, row: Size) {
+  require before.first == after.first
+  require row <= before.bands.size and before.bands[..row] == after.bands[..row]
+  claim if of_carpet(before) returns old_knots and of_carpet(after) returns new_knots {
     old_knots[..start_of(row)] == new_knots[..start_of(row)]
   }
 
@@ -118,13 +122,14 @@ fn end_knots(bottom: Int) -> Knots {
   List.filled_by(width * border, at => some(border_knot(at % width, bottom + at / width)))
 }
 
-fn band_knots(row: Size, band: Band) -> Knots {
+fn band_knots(row: Size, band: Band, darned: Darn) -> Knots {
   claim result.size == width * band_height
 
   design = Design {
     ground: ground(row, option_number(row, band.choice)),
     occasion: figures.of_occasion(chapters[row].occasion),
     placed: placed_figures(band),
+    darned,
   }
 
   is_hole = not band.holds()
@@ -148,18 +153,21 @@ fn placed_figures(band: Band) -> List<Figure> {
   placed
 }
 
-type Design { ground: Dye, occasion: Figure, placed: List<Figure> }
+type Design { ground: Dye, occasion: Figure, placed: List<Figure>, darned: Darn }
 
 // `y` counts up from the bottom of the band.
 fn Design.knot(self, x: Int, y: Int) -> Dye {
-  if y == 0 {
-    return if x % 2 == 0 { :soot } else { :camel }
+  inward = min(x, width - 1 - x) - border
+  is_stitch = @darned.is_stitch(inward, y)
+  if y == 0 or y == band_height - 1 {
+    return if is_stitch { :darning } else if y == 0 and x % 2 == 1 { :camel } else { :soot }
   }
 
-  if y == band_height - 1 { return :soot }
-  inward = min(x, width - 1 - x) - border
   if inward >= places * place_width { return @medallion_knot(x - middle, y - band_height / 2) }
-  @placed[inward / place_width].at(inward % place_width - 1, band_height - 3 - y) else @ground
+
+  // A stitch passes behind any figure that reaches it.
+  behind = if is_stitch { Dye.darning } else { @ground }
+  @placed[inward / place_width].at(inward % place_width - 1, band_height - 3 - y) else behind
 }
 
 // The medallion is a dark hexagon with the occasion's figure in it, measured from its center.
@@ -168,6 +176,25 @@ fn Design.medallion_knot(self, right: Int, up: Int) -> Dye {
   if reach > medallion_width / 2 { return @ground }
   if reach == medallion_width / 2 { return :saffron }
   @occasion.at(figures.size / 2 + right, figures.size / 2 - up) else :soot
+}
+
+// Which edges of a band have stitches.
+type Darn { bottom: Bool, sides: Bool, top: Bool }
+
+// A seam's stitches belong to the band above it. Otherwise a mend would have to take them out of
+// the row below, to make one patch with it, and changing a band never alters an earlier one.
+fn darn(mends: [Size], row: Size) -> Darn {
+  is_mend = mends.has(row)
+  is_over_mend = row > 0 and mends.has(row - 1)
+  Darn { bottom: is_mend != is_over_mend, sides: is_mend, top: is_mend and row == row_count - 1 }
+}
+
+// `inward` counts from the border. The sides are two knots wide, since it's only they that tell a
+// mend from a row between two.
+fn Darn.is_stitch(self, inward: Int, y: Int) -> Bool {
+  if y == 0 { return @bottom and inward % 4 != 3 }
+  if y == band_height - 1 { return @top and inward % 4 != 3 }
+  @sides and inward < 2 and y is not (5 | 9)
 }
 
 // A hole tears away both halves of a band. The medallion stays, since the occasion still comes.

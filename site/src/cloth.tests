@@ -2,7 +2,7 @@ import ./samples { spelled }
 
 test "the cloth catches up with a chart, even after giving up on another" {
   carpet = spelled("aaaaaaaaaaaa", "bababa-aaaaa")
-  (first, second) = (chart.chart(carpet.first.bands), chart.chart(carpet.bands))
+  (first, second) = (chart.chart(carpet.first.bands), chart.of_carpet(carpet))
   var cloth = Cloth()
   expect cloth.lines_to_tie(first).size == chart.height
   for line in 0..100 { cloth.tie_line(line, first) }

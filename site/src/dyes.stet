@@ -1,5 +1,6 @@
 // The colors of her wool. Figures are drawn in the bright ones, by their letters, and the grounds
-// are all dark, so any figure shows on any ground.
+// are all dark, so any figure shows on any ground. The darning wool is kept for the stitches round
+// a mend, and is the blue of `.mended` in style.css.
 
 pub table Dye | red: Int | green: Int | blue: Int | letter: u8? = none {
   ivory       | 240      | 226        | 196       | 'w'
@@ -15,6 +16,7 @@ pub table Dye | red: Int | green: Int | blue: Int | letter: u8? = none {
   indigo      | 32       | 48         | 98
   pine        | 30       | 72         | 52
   teal        | 20       | 76         | 92
+  darning     | 156      | 198        | 226
 }
 
 pub fn Dye.for_letter(letter: u8) -> Dye? { Dye.all.first_where(dye => dye.letter == letter) }

@@ -86,6 +86,20 @@ pub proof fn substitutes_are_for_what_is_gone(carpet: Carpet, row: Size, swap: S
   claim has(carpet.bands[..row], swap.found) and not has(carpet.bands[..row], swap.lost)
 }
 
+// The rows that are mended, from the bottom up.
+pub fn mends(carpet: Carpet) -> List<Size> {
+  claim every row: Size {
+    result.has(row) == (row < carpet.bands.size and fate(carpet, row) == :mended)
+  }
+
+  var rows = List<Size>()
+  for row in 0..carpet.bands.size {
+    if fate(carpet, row) == :mended { rows.push(row) }
+  }
+
+  rows
+}
+
 // The rows whose mends a change took away. One that's only mended another way isn't among them.
 pub fn undone_mends(before: Carpet, after: Carpet) -> List<Size> {
   require before.first == after.first

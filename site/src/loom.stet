@@ -93,7 +93,6 @@ fn paint_motion(line: Int?, tufts: [Tuft], now: F64) {
 }
 
 pub view Loom() {
-  live target = chart.chart(session.on_loom)
   live all_strands = strands(session.first_bands, session.on_loom)
   live width = scene.width * @pixels_a_knot
   live height = scene.height * @pixels_a_knot
@@ -108,7 +107,7 @@ pub view Loom() {
   }
 
   task paint_knots {
-    restart on @target, @pixels_a_knot, session.is_comparing
+    restart on session.knots, @pixels_a_knot, session.is_comparing
 
     await next_draw()
     is_calm = Window.matches_media("(prefers-reduced-motion: reduce)")
@@ -116,7 +115,7 @@ pub view Loom() {
     // Flicking between the two carpets only shows their differences if it's done at once.
     is_flick = session.is_comparing or @was_comparing
     @was_comparing = session.is_comparing
-    await weave_toward(@target, is_calm or is_flick)
+    await weave_toward(session.knots, is_calm or is_flick)
   }
 
   task paint_threads {

@@ -1,7 +1,6 @@
 // Saves the carpet as a picture, without the loom's threads or any row picked out.
 import browser
-import ./bands { Band }
-import ./chart
+import ./chart { Knots }
 import ./paint/frame
 import ./paint/wool
 import ./scene
@@ -10,7 +9,7 @@ const pixels_a_knot = 10
 const margin = 12
 
 // Returns false if the browser couldn't make the picture.
-pub fn download(bands: [Band]) -> Bool {
+pub fn download(knots: Knots) -> Bool {
   canvas = document.create_element("canvas").as<HTMLCanvasElement>() else return false
   canvas.width = (chart.width + 2 * margin) * pixels_a_knot
   canvas.height = (scene.height + margin) * pixels_a_knot
@@ -20,7 +19,7 @@ pub fn download(bands: [Band]) -> Bool {
   pen.scale(pixels_a_knot, pixels_a_knot)
   pen.translate(margin - scene.left, margin / 2)
   frame.paint(pen)
-  wool.paint_all(pen, chart.chart(bands))
+  wool.paint_all(pen, knots)
   picture = await canvas.blob("image/png") else return false
   Files.download(File([picture], "carpet.png", type: "image/png"))
   true

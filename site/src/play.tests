@@ -3,7 +3,7 @@
 import test_tabs { BrowserTab, css, open_blank_tab }
 import ./bands { Band }
 import ./carpet { Carpet }
-import ./chart { chart }
+import ./chart { chart, of_carpet }
 import ./choices { Choice }
 import ./codes { spell }
 import ./fates { belongings }
@@ -97,7 +97,7 @@ fn expect_page_tells(tab: BrowserTab, carpet: Carpet, alone: Carpet) {
   kept = later.count(note => note != "a hole")
   expect tab.texts(css("#heading"))
     == ["{kept} of the {later.size} later rows would have happened anyway"]
-  (before, after) = (chart(carpet.first.bands), chart(carpet.bands))
+  (before, after) = (chart(carpet.first.bands), of_carpet(carpet))
   changed = List.filled_by(117 * 198, at => before[at] != after[at]).count(it => it)
   expect tab.texts(css(".knots"))
     == ["{changed.with_commas()} of its 23,166 knots differ from the first weaving."]

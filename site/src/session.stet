@@ -3,6 +3,7 @@ import router
 import widgets/toasts
 import ./bands { Band, can_weave }
 import ./carpet { Carpet }
+import ./chart { Knots }
 import ./choices { Choice }
 import ./codes
 import ./fates { undone_mends }
@@ -43,6 +44,12 @@ pub live first_bands: List<Band> = if @stage is :finished(carpet) {
 }
 
 pub live on_loom: List<Band> = if @is_comparing { @first_bands } else { @bands }
+
+// The knots of the carpet that's on the loom, which only has mends if it's the rewoven one.
+pub live knots: Knots = match @stage {
+  :finished(carpet) if not @is_comparing => chart.of_carpet(carpet)
+  else => chart.chart(@on_loom)
+}
 
 // The row that the panel is about, and whose threads are picked out. Unless the visitor picks
 // one, it's the row just woven, or the lowest hole, since mending that may bring back the others.

@@ -110,7 +110,7 @@ view Tally(carpet: Carpet, unpicked: Size) {
 
 // This is counted even after a restoring, so that the page never just takes the rule's word for it.
 view Knots(carpet: Carpet) {
-  changed = chart.count_changed(chart.chart(carpet.first.bands), chart.chart(carpet.bands))
+  changed = chart.count_changed(chart.chart(carpet.first.bands), chart.of_carpet(carpet))
 
   <p class="term knots">
     "{changed.with_commas()} of its {(chart.width * chart.height).with_commas()} knots differ from the first weaving."

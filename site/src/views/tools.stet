@@ -12,7 +12,7 @@ import ./song { Song }
 action save_picture() {
   skip if running
 
-  if not await picture.download(copy session.on_loom) {
+  if not await picture.download(copy session.knots) {
     toasts.show("This browser couldn’t make the picture.", kind: :error)
   }
 }
