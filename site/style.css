@@ -74,6 +74,9 @@ main {
   scroll-margin-block: calc(var(--knot) * 24);
 }
 
+/* Where the loom scrolls, this shows the whole outline of a mend that's two rows from the one in hand. */
+.rows:has(.mended) button { scroll-margin-block: calc(var(--knot) * 32) }
+
 .rows button:enabled:hover { color: #fff6e0; background: rgb(255 232 190 / 0.1) }
 .rows button.current { color: #fff6e0; box-shadow: 0 0 0 1.5px #f0e2c4 }
 .rows button:focus-visible { outline: 3px solid #ecbc54; outline-offset: 0 }

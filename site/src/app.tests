@@ -346,3 +346,86 @@ test "nothing that's pressed at random makes the page panic" {
   tab.set_frame_rate(4)
   tab.run_random_steps(60)
 }
+
+// Reads the outlines on the canvas from the bottom up, as a dash for a seam with stitches and the
+// age of a row with stitches at both sides.
+fn outlines(tab: BrowserTab) -> Text {
+  var seen = List<Text>()
+  for row, age in [7, 11, 15, 19, 24, 29, 35, 41, 48, 56, 66, 80] {
+    if is_stitched(tab, row, 9, 14) { seen.push("-") }
+    if is_stitched(tab, row, 9, 7) { seen.push("{age}") }
+  }
+
+  if is_stitched(tab, 11, 9, 0) { seen.push("-") }
+  seen.join(" ")
+}
+
+// The two halves of the carpet have to agree. The blue is that of the strip's "mended".
+fn is_stitched(tab: BrowserTab, row: Int, x: Int, y: Int) -> Bool {
+  [left, right] = [x, 116 - x].map(at => is_dyed(knot(tab, row, at, y), 156, 198, 226))
+    else panic("there are two halves")
+  expect left == right
+  left
+}
+
+fn knots_differing(tab: BrowserTab) -> Text { tab.texts(css(".knots"))[0].cut(' ').0 }
+
+test "the shuttle ties a mend's stitches, and leaves the holes bare" {
+  set_time_limit(120s)
+  tab = open_woven("{home_life}&then=ba----------")
+  expect outlines(tab) == "" and knots_differing(tab) == "10,028"
+  tab.click("Stay and nurse Mother")
+  expect tab.address() == "{home_life}&then=bac-aa-aaaaa"
+  expect not is_stitched(tab, 3, 9, 14)
+  wait(weaving_time)
+  expect outlines(tab) == "- 15 -"
+  for row in 0..12 { expect (knot(tab, row, 22, 7).a == 0) == (row is 3 | 6) }
+
+  tab.click("Say no, and plant trees")
+  wait(weaving_time)
+  expect outlines(tab) == "- 15 19 -"
+}
+
+test "the unpicked row has no stitches, and a mend in the top row has all four sides" {
+  expect outlines(open_woven("{home_life}&then=aacaaaaaaaaa")) == ""
+  expect outlines(open_woven("/?life=ccccccbbcccb&then=cccaccbbcccc")) == "- 80 -"
+}
+
+test "a mend's stitches go when it's undone, and come back with Back" {
+  set_time_limit(120s)
+  tab = open_woven("{home_life}&then=bababa-aaaaa")
+
+  // Without the stitches, 4,279 knots differ. Each of the four seams adds 75, and the sides add
+  // none, since a mend's ground differs already.
+  expect outlines(tab) == "- 15 - - 24 -" and knots_differing(tab) == "4,579"
+  tab.click(css("#row-2"))
+  tab.click("Stay and nurse Mother")
+  wait(weaving_time)
+  expect tab.address() == "{home_life}&then=bac-aa-aaaaa" and outlines(tab) == "- 15 -"
+  expect lines_unlike_chart(tab, "bac-aa-aaaaa") == []
+  tab.back()
+  wait(weaving_time)
+  expect outlines(tab) == "- 15 - - 24 -"
+}
+
+test "the first carpet has no stitches, whether it's looked at or put back" {
+  set_time_limit(120s)
+  tab = open_woven("{home_life}&then=bababa-aaaaa")
+  for expected in ["", "- 15 - - 24 -"] {
+    tab.click("See the first carpet")
+    wait(200ms)
+    expect outlines(tab) == expected
+  }
+
+  tab.click("Put the first choice back")
+  wait(weaving_time)
+  expect outlines(tab) == "" and knots_differing(tab) == "0"
+}
+
+test "on a phone, the whole outline of a mend two rows below the hole is in sight" {
+  tab = open_on_phone("{home_life}&then=bababa-aaaaa")
+  wait(100ms)
+  expect outlines(tab) == "- 15 - - 24 -"
+  (stage, row) = (tab.bounding_box(css(".stage")), tab.bounding_box(css("#row-4")))
+  expect stage.y < row.y and row.y + row.height <= stage.y + stage.height
+}

@@ -1,4 +1,6 @@
 import test_tabs { becomes_true, css, open_tab }
+import ../chart { chart }
+import ../samples { spelled }
 
 with test_tabs
 
@@ -91,4 +93,25 @@ test "the picture of a restored carpet is the first one's, byte for byte" {
   pictures = tab.downloads()
   expect pictures[1].body != pictures[0].body
   expect pictures[2].body == pictures[0].body
+}
+
+test "the picture has the stitches, unless the first carpet is showing" {
+  set_time_limit(120s)
+
+  // Woven as a first life, the mended carpet's choices give the same knots, but for the stitches.
+  (first, mended) = ("ccccccbbcccb", "cccaccbbcccc")
+  expect chart(spelled(first, mended).bands) == chart(spelled(mended, mended).bands)
+  tab = open_tab("/")
+  for at, query in [mended, first, "{first}&then={mended}"] {
+    tab.visit("/?life={query}")
+    tab.click("Picture")
+    expect becomes_true(10s, () => tab.downloads().size == at + 1)
+  }
+
+  tab.click("See the first carpet")
+  tab.click("Picture")
+  expect becomes_true(10s, () => tab.downloads().size == 4)
+  pictures = tab.downloads()
+  expect pictures[2].body != pictures[0].body and pictures[2].body != pictures[1].body
+  expect pictures[3].body == pictures[1].body
 }
