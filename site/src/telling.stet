@@ -56,6 +56,9 @@ pub fn note(carpet: Carpet, row: Size) -> Text? {
     }
   }
 
+  // The stitches go by the fate, so they're round just the rows whose note says so.
+  claim (result == "mended") == (fate(carpet, row) == :mended)
+
   match fate(carpet, row) {
     :untouched => none
     :substituted => substitutes(carpet.first.bands[row], carpet.bands[row])
