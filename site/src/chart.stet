@@ -49,6 +49,8 @@ pub fn chart(bands: [Band], mends: [Size] = []) -> Knots {
     result[start_of(row)..start_of(row + 1)] == band_knots(row, band, darn(mends, row))
   }
 
+  claim if bands.size == row_count { result[start_of(row_count)..] == end_knots(height - border) }
+
   var knots = end_knots(0)
   for row, band in bands {
     invariant row <= row_count
@@ -147,6 +149,13 @@ pub proof fn outlines_enclose_just_the_mends(carpet: Carpet, row: Size, x: Size,
   claim if of_carpet(carpet) returns knots and chart(carpet.bands) returns plain {
     if not is_on_seam(carpet, row, x, y) and not is_on_side(carpet, row, x, y) {
       knot_at(knots, row, x, y) == knot_at(plain, row, x, y)
+    }
+  }
+
+  // The other seams and sides have none, so the claim above can't be met by stitching them all.
+  claim if of_carpet(carpet) returns knots and (y is 0 | 14 or x is 9 | 107) {
+    if knot_at(knots, row, x, y) == Dye.darning {
+      is_on_seam(carpet, row, x, y) or is_on_side(carpet, row, x, y)
     }
   }
 
