@@ -1,0 +1,52 @@
+// The page in windows of every size and shape, from 320 by 256 up.
+import test_tabs { BoundingBox, BrowserTab, css, open_blank_tab }
+
+with test_tabs
+
+const mended = "/?life=aaaaaaaaaaaa&then=bababa-aaaaa"
+
+fn open_at(address: Str, width: Int, height: Int) -> BrowserTab {
+  tab = open_blank_tab()
+  tab.set_reduced_motion(true)
+  tab.resize(width, height)
+  tab.visit(address)
+  tab
+}
+
+// A scroll stops at a whole pixel, so this allows for one.
+fn is_within(inner: BoundingBox, outer: BoundingBox) -> Bool {
+  outer.x - 1.0 <= inner.x
+    and inner.x + inner.width <= outer.x + outer.width + 1.0
+    and outer.y - 1.0 <= inner.y
+    and inner.y + inner.height <= outer.y + outer.height + 1.0
+}
+
+fn expect_page_fits(tab: BrowserTab, width: Int, height: Int) {
+  for row in tab.bounding_boxes(css(".rows button")) { expect row.height >= 20.0 }
+
+  ages = tab.bounding_boxes(css(".rows .age"))
+  for at in 1..12 { expect not ages[at].overlaps(ages[at - 1]) }
+
+  expect not tab.overflows_horizontally(css("html, .stage, .panel, .tools"))
+  whole = BoundingBox { x: 0.0, y: 0.0, width: F64(width), height: F64(height) }
+  for part in tab.bounding_boxes(css(".stage, .panel, .tools > button")) {
+    expect is_within(part, whole)
+  }
+}
+
+test "in a small, wide window, a row can be pressed and read, and the foot reached" {
+  set_time_limit(120s)
+  (width, height) = each((412, 400), (390, 380), (500, 480), (568, 320), (320, 256))
+  tab = open_at(mended, width, height)
+  expect_page_fits(tab, width, height)
+  tab.click(css("#row-4"))
+  expect tab.texts(css("#detail")) == ["At 24 · Go after the lost sheep"]
+  expect is_within(tab.bounding_box(css(".detail .verse")), tab.bounding_box(css("#panel")))
+  expect_page_fits(tab, width, height)
+
+  // Pointing at a button fails if anything covers it.
+  expect tab.count(css(".tools > button")) == 6
+  for number in 1..=6 {
+    tab.point_at(css(".tools > button:nth-of-type({number})"), 15.0, 15.0)
+  }
+}
