@@ -50,3 +50,41 @@ test "in a small, wide window, a row can be pressed and read, and the foot reach
     tab.point_at(css(".tools > button:nth-of-type({number})"), 15.0, 15.0)
   }
 }
+
+// Every layout is tightest just beside a width or a height at which it changes, and those are
+// whole numbers of rems.
+fn sizes_to_try(least: Int, most: Int) -> List<Int> {
+  List.filled_by(most - least + 1, at => least + at).filter(size => size % 16 is 15 | 0 | 1)
+}
+
+test "the page fits as a window is widened, whatever its height" {
+  set_time_limit(120s)
+  height = each(256, 481, 640)
+  tab = open_at(mended, 320, height)
+  for width in sizes_to_try(320, 960) {
+    tab.resize(width, height)
+    expect_page_fits(tab, width, height)
+  }
+}
+
+// Small windows are the likeliest to go wrong, so these are drawn as steps that grow.
+type Step = Int where 0 <= it <= 40
+
+test "in any window, the row in hand is in sight, and each woven row can be seen and pressed" (
+  across: Step,
+  down: Step,
+  is_finished: Bool,
+) {
+  set_time_limit(120s)
+  (width, height) = (320 + across * across, 256 + down * down)
+  tab = open_at(if is_finished { mended } else { "/?life=aaaaaaa" }, width, height)
+  stage = tab.bounding_box(css(".stage"))
+  expect is_within(tab.bounding_box(css("#row-6")), stage)
+  for row in 0..if is_finished { 12 } else { 7 } {
+    tab.click(css("#row-{row}"))
+    expect tab.attribute(css("#row-{row}"), "aria-pressed") == "true"
+    expect is_within(tab.bounding_box(css("#row-{row}")), stage)
+  }
+
+  expect_page_fits(tab, width, height)
+}
