@@ -17,9 +17,10 @@
 
 body { margin: 0; background: var(--night) }
 
+/* The panel gives way before the stage, whose least width keeps each row over 20px high. */
 main {
   display: grid;
-  grid-template-columns: minmax(0, 1fr) clamp(23rem, 40vw, 35rem);
+  grid-template-columns: minmax(16rem, 1fr) minmax(0, clamp(23rem, 40vw, 35rem));
   height: 100dvh;
 }
 
@@ -71,11 +72,13 @@ main {
   background: none;
   border-radius: 0 5px 5px 0;
   opacity: 1;
-  scroll-margin-block: calc(var(--knot) * 24);
+
+  /* In a low stage, a whole margin would push the row itself out of sight. */
+  scroll-margin-block: min(var(--knot) * var(--knots-around, 24), 50cqh - var(--knot) * 7.5);
 }
 
 /* Where the loom scrolls, this shows the whole outline of a mend that's two rows from the one in hand. */
-.rows:has(.mended) button { scroll-margin-block: calc(var(--knot) * 32) }
+.rows:has(.mended) button { --knots-around: 32 }
 
 .rows button:enabled:hover { color: #fff6e0; background: rgb(255 232 190 / 0.1) }
 .rows button.current { color: #fff6e0; box-shadow: 0 0 0 1.5px #f0e2c4 }
@@ -270,9 +273,10 @@ dialog:has(.sampler) { width: min(44rem, 100vw - 1rem); padding: clamp(0.6rem, 2
 .sampler [aria-current=true] { font-weight: 700; color: var(--madder) }
 .fate { display: block; height: 1.4rem; border-radius: 3px }
 
-/* On a phone, the loom is a window above the panel, which follows the row that's in hand. */
+/* On a phone, or wherever the two don't fit side by side, the loom is a window above the panel, which
+   follows the row that's in hand. */
 
-@media (max-width: 56rem) and (orientation: portrait) {
+@media (max-width: 56rem) and (orientation: portrait), (max-width: 35rem) {
   main { grid-template: 40dvh minmax(0, 1fr) / minmax(0, 1fr) }
   .stage { place-content: safe center; overflow: hidden auto }
   .loom { --knot: min((100cqw - 13.5rem) / 153, 3.6px) }

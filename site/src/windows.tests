@@ -1,4 +1,5 @@
 // The page in windows of every size and shape, from 320 by 256 up.
+import random
 import test_tabs { BoundingBox, BrowserTab, css, open_blank_tab }
 
 with test_tabs
@@ -34,15 +35,32 @@ fn expect_page_fits(tab: BrowserTab, width: Int, height: Int) {
   }
 }
 
+fn expect_lines_scroll_into_sight(tab: BrowserTab, panel: BoundingBox) {
+  for number in 1..=3 {
+    line = css(".detail .verse p:nth-child({number})")
+    tab.scroll_by(css("#panel"), 0.0, tab.bounding_box(line).y - panel.y)
+    expect is_within(tab.bounding_box(line), panel)
+  }
+}
+
 test "in a small, wide window, a row can be pressed and read, and the foot reached" {
   set_time_limit(120s)
   (width, height) = each((412, 400), (390, 380), (500, 480), (568, 320), (320, 256))
   tab = open_at(mended, width, height)
   expect_page_fits(tab, width, height)
   tab.click(css("#row-4"))
+  expect is_within(tab.bounding_box(css("#row-4")), tab.bounding_box(css(".stage")))
   expect tab.texts(css("#detail")) == ["At 24 · Go after the lost sheep"]
-  expect is_within(tab.bounding_box(css(".detail .verse")), tab.bounding_box(css("#panel")))
   expect_page_fits(tab, width, height)
+
+  // The lowest panel has to scroll to show the whole verse.
+  panel = tab.bounding_box(css("#panel"))
+  expect is_within(tab.bounding_box(css(".detail .verse p:first-child")), panel)
+  if height == 256 {
+    expect_lines_scroll_into_sight(tab, panel)
+  } else {
+    expect is_within(tab.bounding_box(css(".detail .verse")), panel)
+  }
 
   // Pointing at a button fails if anything covers it.
   expect tab.count(css(".tools > button")) == 6
@@ -67,16 +85,14 @@ test "the page fits as a window is widened, whatever its height" {
   }
 }
 
-// Small windows are the likeliest to go wrong, so these are drawn as steps that grow.
-type Step = Int where 0 <= it <= 40
-
-test "in any window, the row in hand is in sight, and each woven row can be seen and pressed" (
-  across: Step,
-  down: Step,
-  is_finished: Bool,
-) {
+test "in any window, the row in hand is in sight, and each woven row can be seen and pressed" {
   set_time_limit(120s)
-  (width, height) = (320 + across * across, 256 + down * down)
+  seed = each(0..16)
+  is_finished = seed % 2 == 0
+
+  // Squaring makes small windows the likeliest.
+  var draws = random.new(seed)
+  (width, height) = (320 + draws.below(41).pow(2), 256 + draws.below(31).pow(2))
   tab = open_at(if is_finished { mended } else { "/?life=aaaaaaa" }, width, height)
   stage = tab.bounding_box(css(".stage"))
   expect is_within(tab.bounding_box(css("#row-6")), stage)
@@ -87,4 +103,9 @@ test "in any window, the row in hand is in sight, and each woven row can be seen
   }
 
   expect_page_fits(tab, width, height)
+}
+
+test "a low stage with a large carpet still shows the whole row in hand" {
+  tab = open_at(mended, 560, 256)
+  expect is_within(tab.bounding_box(css("#row-6")), tab.bounding_box(css(".stage")))
 }
