@@ -1,0 +1,49 @@
+#!/usr/bin/env node
+// A desktop's scrollbars take up room, and those of a page test don't. So this checks that nothing
+// is pushed sideways with them, on each screen and in windows of each layout.
+import assert from "node:assert/strict";
+import { mended, withTab } from "./support/chromium.mjs";
+
+const widths = [320, 390, 412, 500, 560, 561, 576, 577, 620, 800, 896, 897, 1280];
+const heights = [256, 320, 400, 480, 481, 800];
+
+// Each is an address, and the buttons to press there.
+const screens = [
+  [mended],
+  [mended, "24"],
+  [mended, "Other lives"],
+  [mended, "Song"],
+  ["?life=aaaaaaaaaaaa"],
+  ["?life=aaaaaaaaaaaa&then=caaaaaaaaaaa"],
+  ["?life=aaabbb"],
+  [""],
+];
+
+// Runs in the page.
+function faults() {
+  const boxes = document.querySelectorAll("html, .stage, .panel, .tools, dialog, .data-table");
+  const rows = document.querySelectorAll(".rows button");
+  return [
+    ...[...boxes]
+      .filter((box) => box.scrollWidth > box.clientWidth)
+      .map((box) => `${box.className || box.localName} scrolls sideways`),
+    ...[...rows]
+      .filter((row) => row.getBoundingClientRect().height < 20)
+      .map((row) => `${row.id} is under 20 pixels high`),
+  ];
+}
+
+await withTab([], async (tab) => {
+  await tab.setMedia({ "prefers-reduced-motion": "reduce" });
+  for (const [query, ...presses] of screens) {
+    await tab.visit(query);
+    for (const words of presses) await tab.press(words);
+    for (const height of heights) {
+      for (const width of widths) {
+        await tab.resize(width, height);
+        const found = await tab.run(faults);
+        assert(found.length == 0, `"${query}" ${presses} at ${width} by ${height}: ${found}`);
+      }
+    }
+  }
+});
