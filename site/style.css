@@ -27,6 +27,7 @@ main {
 .stage {
   container-type: size;
   display: grid;
+  grid-template-columns: minmax(0, auto);
   place-content: center;
   background: radial-gradient(ellipse at 45% 45%, #40291d, var(--night) 75%);
 }
@@ -37,6 +38,9 @@ main {
   position: relative;
   height: calc(var(--knot) * 218);
   width: calc(var(--knot) * 153 + 12.5rem);
+
+  /* 100cqw includes any scrollbar, so the room for that comes out of the rows' names. */
+  max-width: 100%;
 }
 
 .layers, .layers canvas { position: absolute; width: calc(var(--knot) * 153); height: 100% }
@@ -304,7 +308,7 @@ dialog:has(.sampler) { width: min(44rem, 100vw - 1rem); padding: clamp(0.6rem, 2
 @media (max-width: 36rem), (max-height: 30rem), (max-width: 56rem) and (orientation: landscape) {
   .stage { place-content: safe center; overflow: hidden auto }
   .loom { --knot: min((100cqw - 2rem) / 153, 3px); width: calc(var(--knot) * 153 + 1.5rem) }
-  .rows button { grid-template-columns: 1.2rem; padding-left: calc(var(--knot) * 117 + 0.4rem); font-size: 0.85rem }
+  .rows button { grid-template-columns: minmax(0, 1.2rem); padding-left: calc(var(--knot) * 117 + 0.4rem); font-size: 0.85rem }
   .rows .title { position: absolute; width: 1px; height: 1px; overflow: hidden; clip-path: inset(50%) }
   .rows .note { grid-column: 1; width: 1rem; height: 4px; overflow: hidden; color: transparent; background: var(--fate); border-radius: 2px }
 }
