@@ -97,3 +97,47 @@ test "Back returns to each carpet whose mends a press undid, and to no other" {
     expect tab.address() == address
   }
 }
+
+const offer = "Go on with her life"
+
+test "after Back from a half-woven life, the welcome offers to go on with it" {
+  tab = open_tab("/")
+  expect not tab.is_visible(offer)
+  tab.click("Weave her life")
+  tab.back()
+  expect tab.texts(css(".welcome button")) == ["Weave her life", "Unpick this carpet"]
+  for step in [
+    "Weave her life",
+    "Sit at Nana’s loom",
+    "Choose the gray foal",
+    "Learn from the dyer",
+  ] {
+    tab.click(step)
+  }
+
+  tab.back()
+  expect tab.texts(css(".welcome button")) == [offer, "Weave her life", "Unpick this carpet"]
+  tab.click(offer)
+  expect tab.address() == "/?life=aaa" and tab.count(css(".rows .title")) == 3
+  expect tab.texts(css("#heading")) == ["Row 4 of 12 · Age 19"]
+  expect tab.is_visible("Marry the beekeeper")
+}
+
+test "going on with a finished carpet keeps its unpicking and its mends" {
+  set_time_limit(120s)
+  tab = open_blank_tab()
+  tab.set_reduced_motion(true)
+  tab.visit("/")
+  tab.click("Weave her life")
+  for chapter in chapters { tab.click(chapter.choices[0].title) }
+
+  for step in ["Other lives", "Follow the goats", "Join the salt caravan"] { tab.click(step) }
+
+  tab.back()
+  tab.click(offer)
+  expect tab.address() == "/?life=aaaaaaaaaaaa&then=baba--------"
+  expect tab.texts(css(".rows button:has(.mended) .age")) == ["15"]
+  tab.back()
+  tab.click("Weave her life")
+  expect tab.address() == "/?life=" and tab.count(css(".rows .title")) == 0
+}
