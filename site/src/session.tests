@@ -1,4 +1,5 @@
-import test_tabs { BrowserTab, css, open_blank_tab, open_tab }
+import random
+import test_tabs { BrowserTab, css, open_blank_tab, open_tab, wait }
 
 with test_tabs
 
@@ -140,4 +141,44 @@ test "going on with a finished carpet keeps its unpicking and its mends" {
   tab.back()
   tab.click("Weave her life")
   expect tab.address() == "/?life=" and tab.count(css(".rows .title")) == 0
+}
+
+// Presses one of the buttons that change what's on the loom, at random.
+fn press_any(tab: BrowserTab, edit draws: random.Rng) {
+  buttons = tab.texts(css(".welcome button, .panel .row > button:enabled"))
+    + tab.texts(css(".option:enabled:not(.early) strong"))
+    + tab.texts(css(".tools > button:enabled")).filter(words => words is "Other lives" | "New life")
+  pressed = buttons[draws.below(buttons.size)]
+  wait(1s)
+  tab.click(pressed)
+  if pressed == "Other lives" {
+    titles = tab.texts(css(".sampler .row-link"))
+    wait(1s)
+    tab.click(css(".row-link", text: titles[draws.below(titles.size)]))
+  }
+}
+
+test "whatever was done, the life that Back leaves for the welcome can be gone on with" {
+  set_time_limit(120s)
+  var draws = random.new(each(0..8))
+  tab = open_blank_tab()
+  tab.set_reduced_motion(true)
+  tab.set_frame_rate(4)
+  tab.visit("/")
+  for _ in 0..5 {
+    for _ in 0..=draws.below(6) { press_any(tab, edit draws) }
+
+    var address = "", rows = List<Text>()
+    while tab.count(css(".welcome")) == 0 {
+      address = tab.address()
+      rows = tab.texts(css(".rows button:enabled"))
+      tab.back()
+    }
+
+    expect tab.is_visible(offer) == not rows.is_empty()
+    if rows.is_empty() { continue }
+    tab.click(offer)
+    expect tab.address() == address and tab.texts(css(".rows button:enabled")) == rows
+    if draws.below(2) == 0 { tab.back() }
+  }
 }
