@@ -20,6 +20,9 @@ pub live is_link_broken = @addressed is none
 
 pub var stage: Stage = @addressed else :welcome
 
+// The life that Back has just left for the welcome, if it has any rows.
+pub var left_behind: Stage? = none
+
 // The row that the visitor has picked to look at.
 pub var selected: Size? = none
 
@@ -78,6 +81,8 @@ task follow_address {
 pub fn begin() { start(:weaving(Life())) }
 
 pub fn open_sample() { start(Stage.of_life(sample)) }
+
+pub fn resume() { start(@left_behind else return) }
 
 pub fn choose(choice: Choice) {
   :weaving(life) = @stage else return
@@ -162,6 +167,7 @@ fn go_on(take next: Stage) {
 }
 
 fn enter(take next: Stage) {
+  @left_behind = if next is :welcome and not @bands.is_empty() { @stage } else { none }
   @stage = next
   @selected = none
   @reworked = none

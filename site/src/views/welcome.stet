@@ -1,6 +1,8 @@
 import ../session
 
 pub view Welcome() {
+  can_resume = session.left_behind is not none
+
   <section class="welcome">
     <h1 id="heading" tabindex="-1">"Unpick One Row"</h1>
     if session.is_link_broken {
@@ -21,7 +23,10 @@ pub view Welcome() {
       "holes. See how much of it would have happened anyway."
     </p>
     <div class="row">
-      <button class="primary" on.click={session.begin()}>"Weave her life"</button>
+      if can_resume {
+        <button class="primary" on.click={session.resume()}>"Go on with her life"</button>
+      }
+      <button class.primary={not can_resume} on.click={session.begin()}>"Weave her life"</button>
       <button on.click={session.open_sample()}>"Unpick this carpet"</button>
     </div>
   </section>
