@@ -65,3 +65,41 @@ await withTab(onGpu, async (tab) => {
   await restartGraphics(tab);
   await comesBack(tab, picture, "a carpet whose shuttle was moving");
 });
+
+// Whatever a screen draws, and however it does, has to be the same afterward. Each is an address,
+// and the buttons to press there.
+const screens = [
+  [""],
+  ["?life=aabbcc"],
+  ["?life=aaabbbaacbac", "11"],
+  [mended],
+  [mended, "See the first carpet"],
+  [mended, "Trade at the sea myself"],
+];
+
+for (const screen of screens) {
+  await withTab(onGpu, async (tab) => {
+    await open(tab, ...screen);
+    await tab.resize(1000, 1500);
+    const picture = await stillPicture(tab);
+    const hidden = await tab.run(() => {
+      const canvases = [...document.querySelectorAll("canvas")];
+      return canvases.filter((it) => it.getBoundingClientRect().bottom > innerHeight).length;
+    });
+    assert.equal(hidden, 0, "the picture has to show every canvas");
+    await restartGraphics(tab);
+    await comesBack(tab, picture, `"${screen}"`);
+  });
+}
+
+// A press that comes while the graphics are away paints on canvases that show nothing.
+await withTab(onGpu, async (tab) => {
+  await open(tab, mended, "24");
+  const picture = await stillPicture(tab);
+  await open(tab, mended);
+  await tab.run(() => {
+    document.querySelector("#frame").oncontextlost = () => document.querySelector("#row-4").click();
+  });
+  await restartGraphics(tab);
+  await comesBack(tab, picture, "a row that was opened meanwhile");
+});
