@@ -99,15 +99,18 @@ pub view Loom() {
 
   var was_comparing = false
 
+  // When the browser's graphics restart, it gives each canvas back blank. Its event doesn't bubble.
+  var wipes = 0
+
   task paint_frame {
-    restart on @pixels_a_knot
+    restart on @pixels_a_knot, @wipes
 
     await next_draw()
     frame.paint(fresh_pen("frame") else return)
   }
 
   task paint_knots {
-    restart on session.knots, @pixels_a_knot, session.is_comparing
+    restart on session.knots, @pixels_a_knot, @wipes, session.is_comparing
 
     await next_draw()
     is_calm = Window.matches_media("(prefers-reduced-motion: reduce)")
@@ -119,7 +122,7 @@ pub view Loom() {
   }
 
   task paint_threads {
-    restart on @all_strands, @rows_passed, @pixels_a_knot, session.focus, session.selected
+    restart on @all_strands, @rows_passed, @pixels_a_knot, @wipes, session.focus, session.selected
 
     await next_draw()
     pen = fresh_pen("threads") else return
@@ -135,6 +138,7 @@ pub view Loom() {
     class="layers"
     role="img"
     aria-label="A carpet on a loom, with {session.on_loom.size.with_noun("row", "rows")} woven"
+    on.mount={element.on_contextrestored(_ => @wipes += 1, capture: true)}
   >
     <canvas id="frame" width={@width} height={@height}></canvas>
     <canvas id="knots" width={@width} height={@height}></canvas>

@@ -130,4 +130,16 @@ class Tab {
   async picture() {
     return (await this.send("Page.captureScreenshot")).data;
   }
+
+  // Decodes such a PNG, to four bytes for each pixel.
+  async pixels(png) {
+    const decoded = await this.run(async (png) => {
+      const image = await createImageBitmap(new Blob([Uint8Array.fromBase64(png)]));
+      const canvas = new OffscreenCanvas(image.width, image.height);
+      const pen = canvas.getContext("2d", { willReadFrequently: true });
+      pen.drawImage(image, 0, 0);
+      return new Uint8Array(pen.getImageData(0, 0, image.width, image.height).data).toBase64();
+    }, png);
+    return Buffer.from(decoded, "base64");
+  }
 }

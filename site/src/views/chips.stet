@@ -10,7 +10,7 @@ pub view Chip(thing: Thing) {
       width="13"
       height="13"
       aria-hidden="true"
-      on.mount={paint(element, thing)}
+      on.mount={keep_painted(element, thing)}
     ></canvas>
     {thing.label}
   </span>
@@ -18,6 +18,12 @@ pub view Chip(thing: Thing) {
 
 pub view Chips(things: [Thing]) {
   for thing in things { <Chip thing={thing}/> }
+}
+
+// When the browser's graphics restart, it gives the canvas back blank.
+fn keep_painted(canvas: HTMLCanvasElement, thing: Thing) {
+  paint(canvas, thing)
+  canvas.on_contextrestored(_ => paint(canvas, thing))
 }
 
 fn paint(canvas: HTMLCanvasElement, thing: Thing) {
