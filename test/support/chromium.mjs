@@ -126,9 +126,9 @@ class Tab {
     await this.nextFrame();
   }
 
-  // The window, as a PNG in base 64.
-  async picture() {
-    return (await this.send("Page.captureScreenshot")).data;
+  // The window, or a part of it, as a PNG in base 64.
+  async picture(clip) {
+    return (await this.send("Page.captureScreenshot", { clip })).data;
   }
 
   // Decodes such a PNG, to four bytes for each pixel.

@@ -1,0 +1,106 @@
+#!/usr/bin/env node
+// In a high-contrast theme, each fate has to be told from the others, and to match its key. This
+// judges the marks by their pixels.
+import assert from "node:assert/strict";
+import { mended, withTab } from "./support/chromium.mjs";
+
+// WCAG's contrast between two colors, from 1 to 21.
+function contrast(...colors) {
+  const linear = (level) => (level <= 10 ? level / 3294 : ((level / 255 + 0.055) / 1.055) ** 2.4);
+  const lights = colors.map(([r, g, b]) => 0.2126 * linear(r) + 0.7152 * linear(g) + 0.0722 * linear(b));
+  return (Math.max(...lights) + 0.05) / (Math.min(...lights) + 0.05);
+}
+
+// The colors in a box on the screen, each with how many pixels it is from the box's edge.
+async function colorsIn(tab, [left, top, , , right, bottom]) {
+  const [x, y] = [Math.round(left), Math.round(top)];
+  const [width, height] = [Math.round(right) - x, Math.round(bottom) - y];
+  const pixels = await tab.pixels(await tab.picture({ x, y, width, height, scale: 1 }));
+  return Array.from({ length: width * height }, (_, at) => {
+    const [across, down] = [at % width, Math.floor(at / width)];
+    const depth = Math.min(across, down, width - 1 - across, height - 1 - down);
+    return { color: pixels.subarray(at * 4, at * 4 + 3), depth };
+  });
+}
+
+// The corners of an element's ::before or ::after, or else its own, once it's in sight.
+async function markOf(tab, selector) {
+  const { root } = await tab.send("DOM.getDocument");
+  const { nodeId } = await tab.send("DOM.querySelector", { nodeId: root.nodeId, selector });
+  const { node } = await tab.send("DOM.describeNode", { nodeId });
+  const { backendNodeId } = node.pseudoElements?.find((it) => it.pseudoType != "marker") ?? node;
+  await tab.run((it) => document.querySelector(it).scrollIntoView({ block: "center" }), selector);
+  return (await tab.send("DOM.getBoxModel", { backendNodeId })).model.border;
+}
+
+// How much of a mark's edge and of its middle stands out from the theme's ground. That doesn't
+// depend on the mark's size, or on its hue.
+async function lookOf(tab, selector) {
+  const colors = await colorsIn(tab, await markOf(tab, selector));
+  const inked = (some) => some.filter((it) => contrast(it.color, tab.ground) >= 3).length / some.length;
+  return [inked(colors.filter((it) => it.depth == 0)), inked(colors.filter((it) => it.depth >= 2))];
+}
+
+const areAlike = (one, other) => one.every((share, at) => Math.abs(share - other[at]) < 0.25);
+
+// Each mark is a fate and a selector. None may be blank, and two look alike just if their fates are.
+async function expectFatesShown(tab, marks) {
+  const seen = [{ fate: "blank", selector: "the bare ground", look: [0, 0] }];
+  for (const [fate, selector] of marks) {
+    const look = await lookOf(tab, selector);
+    for (const other of seen) {
+      const complaint = `${selector} (${fate}, ${look}) against ${other.selector} (${other.fate}, ${other.look})`;
+      assert(areAlike(look, other.look) == (fate == other.fate), complaint);
+    }
+
+    seen.push({ fate, selector, look });
+  }
+}
+
+// Words are in the color that stands out most from the commonest one, which is their ground.
+async function expectLegible(tab, selector) {
+  const box = await tab.run((selector) => {
+    const words = new Range();
+    words.selectNodeContents(document.querySelector(selector));
+    const { left, top, right, bottom } = words.getBoundingClientRect();
+    return [left, top, right, top, right, bottom];
+  }, selector);
+  const colors = (await colorsIn(tab, box)).map((it) => it.color);
+  const [commonest] = Object.values(Object.groupBy(colors, String)).sort((a, b) => b.length - a.length);
+  const most = Math.max(...colors.map((color) => contrast(color, commonest[0])));
+  assert(most >= 7, `${selector} has a contrast of only ${most.toFixed(1)}`);
+}
+
+const keys = (legend, fates) => fates.map((fate) => [fate, `${legend} .${fate}`]);
+
+await withTab([], async (tab) => {
+  for (const [theme, ground] of [["dark", [0, 0, 0]], ["light", [255, 255, 255]]]) {
+    tab.ground = ground;
+    await tab.setMedia({
+      "forced-colors": "active",
+      "prefers-color-scheme": theme,
+      "prefers-reduced-motion": "reduce",
+    });
+    await tab.resize(390, 800);
+    await tab.visit(mended);
+
+    // The rows at 11, 15, 19 and 35.
+    const rows = [["held", 1], ["mended", 2], ["substituted", 3], ["hole", 6]];
+    await expectFatesShown(tab, [
+      ...keys(".tally .legend", ["held", "substituted", "hole", "mended"]),
+      ...rows.map(([fate, row]) => [fate, `.strip > :nth-child(${row})`]),
+      ...rows.map(([fate, row]) => [fate, `#row-${row} .note`]),
+    ]);
+
+    // "Listen at the school" is the second line.
+    await tab.press("Other lives");
+    await expectFatesShown(tab, [
+      ...keys(".sampler .legend", ["held", "substituted", "hole"]),
+      ...[11, 15, 19, 24, 29, 35, 41, 48, 56, 66, 80].map((age, at) => [
+        [15, 19, 35].includes(age) ? "substituted" : "held",
+        `.sampler tbody tr:nth-child(2) td:nth-child(${at + 3}) .fate`,
+      ]),
+    ]);
+    await expectLegible(tab, ".sampler [aria-current=true]");
+  }
+});
