@@ -37,6 +37,7 @@ async function markOf(tab, selector) {
 // depend on the mark's size, or on its hue.
 async function lookOf(tab, selector) {
   const colors = await colorsIn(tab, await markOf(tab, selector));
+  assert(colors.some((it) => it.depth >= 2), `${selector} is too small to have a pattern`);
   const inked = (some) => some.filter((it) => contrast(it.color, tab.ground) >= 3).length / some.length;
   return [inked(colors.filter((it) => it.depth == 0)), inked(colors.filter((it) => it.depth >= 2))];
 }
@@ -71,6 +72,19 @@ async function expectLegible(tab, selector) {
   assert(most >= 7, `${selector} has a contrast of only ${most.toFixed(1)}`);
 }
 
+// Numbers everything on the screen that has a fate and doesn't say it in words. It runs in the page.
+function findMarks() {
+  const fates = ["unpicked", "held", "substituted", "hole", "mended"];
+  const screen = document.querySelector("dialog[open]") ?? document;
+  return [...screen.querySelectorAll(fates.map((fate) => `.${fate}`).join())]
+    .filter((it) => !it.matches(".detail, tr:nth-child(n + 5) *"))
+    .filter((it) => !it.matches(".note") || it.offsetWidth <= 16)
+    .map((it, at) => {
+      it.dataset.mark = at;
+      return [fates.find((fate) => it.classList.contains(fate)), `[data-mark="${at}"]`];
+    });
+}
+
 const keys = (legend, fates) => fates.map((fate) => [fate, `${legend} .${fate}`]);
 
 await withTab([], async (tab) => {
@@ -102,5 +116,26 @@ await withTab([], async (tab) => {
       ]),
     ]);
     await expectLegible(tab, ".sampler [aria-current=true]");
+
+    // The same has to hold of every mark, wherever it is and however small the window makes it.
+    for (const size of [[320, 256], [568, 320], [1280, 720]]) {
+      await tab.resize(...size);
+      for (const words of ["24", "Trade at the sea myself", "Other lives"]) {
+        await tab.visit(mended);
+        await tab.press(words);
+        const marks = await tab.run(findMarks);
+        assert(marks.length >= 15, `there are only ${marks.length} marks after "${words}"`);
+        await expectFatesShown(tab, marks);
+      }
+    }
+
+    // A theme leaves the colors of a control that's pressed to the page, as it does the marked line's.
+    await tab.visit(mended);
+    await tab.press("24");
+    for (const part of [".age", ".title", ".note"]) await expectLegible(tab, `#row-4 ${part}`);
+
+    await tab.press("See the first carpet");
+    await tab.press("Sound");
+    for (const part of [".tally", ".tools"]) await expectLegible(tab, `${part} [aria-pressed=true]`);
   }
 });
