@@ -222,7 +222,10 @@ h2.eyebrow { color: var(--madder) }
 .legend li { margin: 0 }
 .legend li::before, .changes li::before { content: ""; display: inline-block; width: 0.7em; height: 0.7em; margin-right: 0.35em; border-radius: 2px }
 .strip span, .fate, .legend li::before, .changes li::before { background: var(--fate); transition: background 0.6s }
-.strip .hole, .fate.hole, .legend .hole::before { color: var(--madder); background: none; outline: 1.5px dashed var(--madder); outline-offset: -1.5px }
+
+@media (forced-colors: none) {
+  .strip .hole, .fate.hole, .legend .hole::before { color: var(--madder); background: none; outline: 1.5px dashed var(--madder); outline-offset: -1.5px }
+}
 
 .changes { margin: 0; padding: 0; list-style: none; font-size: 0.95rem }
 .changes:empty { display: none }
@@ -304,11 +307,34 @@ dialog:has(.sampler) { width: min(44rem, 100vw - 1rem); padding: clamp(0.6rem, 2
   .panel:has(.to-mends) { scroll-padding-bottom: 4rem }
 }
 
-/* Where the rows' names don't fit, each keeps its age, underlined in the color of its fate. */
+/* Where the rows' names don't fit, each keeps its age, with the mark of its fate beneath. */
 @media (max-width: 36rem), (max-height: 30rem), (max-width: 56rem) and (orientation: landscape) {
   .stage { place-content: safe center; overflow: hidden auto }
   .loom { --knot: min((100cqw - 2rem) / 153, 3px); width: calc(var(--knot) * 153 + 1.5rem) }
   .rows button { grid-template-columns: minmax(0, 1.2rem); padding-left: calc(var(--knot) * 117 + 0.4rem); font-size: 0.85rem }
   .rows .title { position: absolute; width: 1px; height: 1px; overflow: hidden; clip-path: inset(50%) }
   .rows .note { grid-column: 1; width: 1rem; height: 4px; overflow: hidden; color: transparent; background: var(--fate); border-radius: 2px }
+
+  @media (forced-colors: active) {
+    .rows button { line-height: 1 }
+    .rows .note { forced-color-adjust: none; max-width: 100%; height: clamp(6px, var(--knot) * 4, 10px); border: var(--edge); border-radius: 0 }
+  }
+}
+
+/* A high-contrast theme has no colors to spare, so there each fate is a pattern in the color of its text. */
+@media (forced-colors: active) {
+  .unpicked { --edge: none; --fate: linear-gradient(CanvasText 0 0) center / 100% 2px no-repeat }
+  .held { --edge: none; --fate: CanvasText }
+  .substituted { --edge: 1px solid CanvasText; --fate: repeating-linear-gradient(135deg, CanvasText 0 1.4px, Canvas 0 4.24px) }
+  .hole { --edge: 1px dotted CanvasText; --fate: none }
+  .mended { --edge: 2px solid CanvasText; --fate: none }
+
+  .strip span { background: none }
+  .strip span::after { content: ""; display: block; height: 10px; background: var(--fate) }
+  .strip span::after, .fate, .legend li::before, .changes li::before { forced-color-adjust: none; border: var(--edge); border-radius: 0 }
+
+  /* The look exempts what's pressed or current from the theme, which would leave it in our colors. */
+  .sampler [aria-current=true] { color: HighlightText }
+  .rows button { forced-color-adjust: auto }
+  .rows button.current:not(:focus-visible) { outline: 2px solid Highlight }
 }

@@ -33,17 +33,24 @@ function faults() {
   ];
 }
 
+async function tryEachSize(tab, screen) {
+  for (const height of heights) {
+    for (const width of widths) {
+      await tab.resize(width, height);
+      const found = await tab.run(faults);
+      assert(found.length == 0, `${screen} at ${width} by ${height}: ${found}`);
+    }
+  }
+}
+
 await withTab([], async (tab) => {
-  await tab.setMedia({ "prefers-reduced-motion": "reduce" });
-  for (const [query, ...presses] of screens) {
-    await tab.visit(query);
-    for (const words of presses) await tab.press(words);
-    for (const height of heights) {
-      for (const width of widths) {
-        await tab.resize(width, height);
-        const found = await tab.run(faults);
-        assert(found.length == 0, `"${query}" ${presses} at ${width} by ${height}: ${found}`);
-      }
+  // Forced colors give each button a border.
+  for (const forced of ["none", "active"]) {
+    await tab.setMedia({ "prefers-reduced-motion": "reduce", "forced-colors": forced });
+    for (const [query, ...presses] of screens) {
+      await tab.visit(query);
+      for (const words of presses) await tab.press(words);
+      await tryEachSize(tab, `"${query}" ${presses} (forced colors: ${forced})`);
     }
   }
 });
