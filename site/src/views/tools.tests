@@ -28,6 +28,13 @@ test "the link that's copied is this carpet's" {
   expect tab.is_visible("The link to this carpet is copied.")
 }
 
+test "a link that's copied during a look at the first carpet opens the rewoven one" {
+  tab = open_tab(rewoven)
+  tab.click("See the first carpet")
+  tab.click("Link")
+  expect (tab.copied() else "").ends_with(rewoven)
+}
+
 test "the picture is saved as a PNG" {
   tab = open_tab(rewoven)
   tab.click("Picture")
