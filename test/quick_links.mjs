@@ -3,7 +3,7 @@
 // burst of them the address bar falls behind, which it never does in a page test.
 import assert from "node:assert/strict";
 import { setTimeout as sleep } from "node:timers/promises";
-import { withTab } from "./support/chromium.mjs";
+import { until, withTab } from "./support/chromium.mjs";
 
 const rowsOn = (tab) => tab.run(() => document.querySelector(".rows").textContent);
 
@@ -18,9 +18,11 @@ async function open(tab, query) {
 // Presses "Link", and returns what was copied and what was on the loom.
 async function copyLink(tab) {
   const rows = await rowsOn(tab);
+  await tab.run(() => navigator.clipboard.writeText(""));
   await tab.press("Link");
-  await sleep(100);
-  return { rows, link: await tab.run(() => navigator.clipboard.readText()) };
+  let link;
+  await until(async () => (link = await tab.run(() => navigator.clipboard.readText())), "nothing was copied");
+  return { rows, link };
 }
 
 async function expectLinksOpen(tab, copies) {
@@ -38,10 +40,47 @@ await withTab([], async (tab) => {
     await tab.press("Let her choose the rest");
     await sleep(100);
     copies.push(await copyLink(tab));
+    await sleep(100);
     await tab.press("New life");
     await sleep(100);
   }
 
   for (const { link } of copies) assert.match(link, /\?life=[abc]{12}$/);
   await expectLinksOpen(tab, copies);
+});
+
+// Any press may come just before "Link", so this makes 150 at random, and copies after each.
+await withTab([], async (tab) => {
+  await open(tab, "?life=");
+  const copies = [];
+  for (let step = 0, draw = 1; step < 150; step++) {
+    draw = (draw * 48271) % 2147483647;
+    await tab.run((draw) => {
+      const buttons = document.querySelectorAll("#panel button:enabled, .tools > :last-child:enabled");
+      buttons[draw % buttons.length].click();
+    }, draw);
+    await tab.nextFrame();
+    const canCopy = await tab.run(() => {
+      return !!document.querySelector(".rows .title") && !document.querySelector(".tally [aria-pressed=true]");
+    });
+    if (canCopy) copies.push(await copyLink(tab));
+  }
+
+  assert(copies.length >= 100, `only ${copies.length} links were copied`);
+  await expectLinksOpen(tab, copies);
+});
+
+// The browser may still be busy with one link when the next is asked for.
+await withTab([], async (tab) => {
+  await open(tab, "?life=a");
+  await tab.run(() => {
+    const write = navigator.clipboard.writeText.bind(navigator.clipboard);
+    navigator.clipboard.writeText = async (text) => {
+      await write(text);
+      await new Promise((done) => setTimeout(done, text ? 5000 : 0));
+    };
+  });
+  const first = await copyLink(tab);
+  await tab.press("Choose the gray foal");
+  await expectLinksOpen(tab, [first, await copyLink(tab)]);
 });
