@@ -12,6 +12,7 @@ async function open(tab, query) {
   await tab.sendToBrowser("Browser.grantPermissions", { permissions });
   await tab.send("Emulation.setFocusEmulationEnabled", { enabled: true });
   await tab.setMedia({ "prefers-reduced-motion": "reduce" });
+  await tab.resize(600, 400);
   await tab.visit(query);
 }
 
@@ -26,10 +27,11 @@ async function copyLink(tab) {
 }
 
 async function expectLinksOpen(tab, copies) {
-  for (const { rows, link } of copies) {
+  for (const [link, same] of Map.groupBy(copies, (copy) => copy.link)) {
     assert(link.startsWith(`${tab.site}?life=`), `${link} isn't a carpet on this site`);
     await tab.visit(link.slice(tab.site.length));
-    assert.equal(await rowsOn(tab), rows, `${link} opens another carpet`);
+    const opened = await rowsOn(tab);
+    for (const { rows } of same) assert.equal(opened, rows, `${link} opens another carpet`);
   }
 }
 

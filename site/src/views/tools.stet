@@ -4,6 +4,7 @@ import icons { Icon }
 import widgets/toasts
 import ../picture
 import ../session
+import ../stages { Stage }
 import ../voice
 import ./cards { is_first_click }
 import ./other_lives { OtherLives }
@@ -17,10 +18,11 @@ action save_picture() {
   }
 }
 
-action copy_link() {
-  skip if running
+// The link comes from the stage, since the address bar falls behind after a burst of presses.
+action copy_link(stage: Stage) {
+  restart if running
 
-  if await Clipboard.write(window.location.href) {
+  if await Clipboard.write(URL(stage.address().text(), window.location.href).href) {
     toasts.show("The link to this carpet is copied.")
   } else {
     toasts.show("This browser wouldn’t copy it. The link is in the address bar.", kind: :error)
@@ -51,7 +53,7 @@ pub view Tools() {
     >
       <Icon name={icons.image_down}/>"Picture"
     </button>
-    <button class="ghost small" disabled={@is_bare} on.click={copy_link()}>
+    <button class="ghost small" disabled={@is_bare} on.click={copy_link(session.stage)}>
       <Icon name={icons.link}/>"Link"
     </button>
     <button class="ghost small" disabled={@is_bare} on.click={begin_again()}>
