@@ -97,11 +97,16 @@ pub fn take_back() {
   go_on(:weaving(shorter))
 }
 
+// This changes the address just once, since it falls behind after many quick changes.
 pub fn let_her_finish() {
-  while @stage is :weaving(life) {
-    open = chapters[life.bands.size].choices.filter(choice => can_weave(life.bands, choice))
-    choose(open[Random.below(open.size)])
+  :weaving(life) = @stage else return
+  var whole = copy life
+  for chapter in chapters[life.bands.size..] {
+    open = chapter.choices.filter(choice => can_weave(whole.bands, choice))
+    if not whole.add(open[Random.below(open.size)]) { panic("the choice was open to her") }
   }
+
+  go_on(Stage.of_life(whole))
 }
 
 pub fn unpick(row: Size, choice: Choice) { rework(row, carpet => carpet.unpick(row, choice)) }
