@@ -1,6 +1,7 @@
 import test_tabs { BrowserTab, TestColor, css, open_blank_tab, open_tab, wait }
 import ./chart
 import ./samples { spelled }
+import ./story { chapters }
 
 with test_tabs
 
@@ -428,4 +429,24 @@ test "on a phone, the whole outline of a mend two rows below the hole is in sigh
   expect outlines(tab) == "- 15 - - 24 -"
   (stage, row) = (tab.bounding_box(css(".stage")), tab.bounding_box(css("#row-4")))
   expect stage.y < row.y and row.y + row.height <= stage.y + stage.height
+}
+
+test "going on with a finished carpet keeps its unpicking, its mends and their stitches" {
+  set_time_limit(120s)
+  tab = open_blank_tab()
+  tab.set_reduced_motion(true)
+  tab.visit("/")
+  tab.click("Weave her life")
+  for chapter in chapters { tab.click(chapter.choices[0].title) }
+
+  for step in ["Other lives", "Follow the goats", "Join the salt caravan"] { tab.click(step) }
+
+  tab.back()
+  tab.click("Go on with her life")
+  expect tab.address() == "/?life=aaaaaaaaaaaa&then=baba--------"
+  wait(100ms)
+  expect outlines(tab) == "- 15 -"
+  tab.back()
+  tab.click("Weave her life")
+  expect tab.address() == "/?life=" and tab.count(css(".rows .title")) == 0
 }

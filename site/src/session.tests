@@ -124,25 +124,6 @@ test "after Back from a half-woven life, the welcome offers to go on with it" {
   expect tab.is_visible("Marry the beekeeper")
 }
 
-test "going on with a finished carpet keeps its unpicking and its mends" {
-  set_time_limit(120s)
-  tab = open_blank_tab()
-  tab.set_reduced_motion(true)
-  tab.visit("/")
-  tab.click("Weave her life")
-  for chapter in chapters { tab.click(chapter.choices[0].title) }
-
-  for step in ["Other lives", "Follow the goats", "Join the salt caravan"] { tab.click(step) }
-
-  tab.back()
-  tab.click(offer)
-  expect tab.address() == "/?life=aaaaaaaaaaaa&then=baba--------"
-  expect tab.texts(css(".rows button:has(.mended) .age")) == ["15"]
-  tab.back()
-  tab.click("Weave her life")
-  expect tab.address() == "/?life=" and tab.count(css(".rows .title")) == 0
-}
-
 // Presses one of the buttons that change what's on the loom, at random.
 fn press_any(tab: BrowserTab, edit draws: random.Rng) {
   buttons = tab.texts(css(".welcome button, .panel .row > button:enabled"))
