@@ -7,7 +7,8 @@ import { mended, withTab } from "./support/chromium.mjs";
 // WCAG's contrast between two colors, from 1 to 21.
 function contrast(...colors) {
   const linear = (level) => (level <= 10 ? level / 3294 : ((level / 255 + 0.055) / 1.055) ** 2.4);
-  const lights = colors.map(([r, g, b]) => 0.2126 * linear(r) + 0.7152 * linear(g) + 0.0722 * linear(b));
+  const light = ([r, g, b]) => 0.2126 * linear(r) + 0.7152 * linear(g) + 0.0722 * linear(b);
+  const lights = colors.map(light);
   return (Math.max(...lights) + 0.05) / (Math.min(...lights) + 0.05);
 }
 
@@ -38,23 +39,24 @@ async function markOf(tab, selector) {
 async function lookOf(tab, selector) {
   const colors = await colorsIn(tab, await markOf(tab, selector));
   assert(colors.some((it) => it.depth >= 2), `${selector} is too small to have a pattern`);
-  const inked = (some) => some.filter((it) => contrast(it.color, tab.ground) >= 3).length / some.length;
+  const isInked = (it) => contrast(it.color, tab.ground) >= 3;
+  const inked = (some) => some.filter(isInked).length / some.length;
   return [inked(colors.filter((it) => it.depth == 0)), inked(colors.filter((it) => it.depth >= 2))];
 }
 
 const areAlike = (one, other) => one.every((share, at) => Math.abs(share - other[at]) < 0.25);
 
-// Each mark is a fate and a selector. None may be blank, and two look alike just if their fates are.
+// Each mark is a fate and a selector. None is blank, and two are alike just if their fates are.
 async function expectFatesShown(tab, marks) {
-  const seen = [{ fate: "blank", selector: "the bare ground", look: [0, 0] }];
+  const seen = [{ selector: "the bare ground", fate: "blank", look: [0, 0] }];
   for (const [fate, selector] of marks) {
     const look = await lookOf(tab, selector);
     for (const other of seen) {
-      const complaint = `${selector} (${fate}, ${look}) against ${other.selector} (${other.fate}, ${other.look})`;
+      const complaint = `${[selector, fate, look]} against ${Object.values(other)}`;
       assert(areAlike(look, other.look) == (fate == other.fate), complaint);
     }
 
-    seen.push({ fate, selector, look });
+    seen.push({ selector, fate, look });
   }
 }
 
@@ -67,12 +69,14 @@ async function expectLegible(tab, selector) {
     return [left, top, right, top, right, bottom];
   }, selector);
   const colors = (await colorsIn(tab, box)).map((it) => it.color);
-  const [commonest] = Object.values(Object.groupBy(colors, String)).sort((a, b) => b.length - a.length);
+  const groups = Object.values(Object.groupBy(colors, String));
+  const [commonest] = groups.sort((a, b) => b.length - a.length);
   const most = Math.max(...colors.map((color) => contrast(color, commonest[0])));
   assert(most >= 7, `${selector} has a contrast of only ${most.toFixed(1)}`);
 }
 
-// Numbers everything on the screen that has a fate and doesn't say it in words. It runs in the page.
+// Runs in the page, and numbers whatever has a fate and doesn't say it in words. Of the sampler, it
+// takes the first four lines.
 function findMarks() {
   const fates = ["unpicked", "held", "substituted", "hole", "mended"];
   const screen = document.querySelector("dialog[open]") ?? document;
@@ -129,13 +133,14 @@ await withTab([], async (tab) => {
       }
     }
 
-    // A theme leaves the colors of a control that's pressed to the page, as it does the marked line's.
+    // A pressed control keeps the page's own colors, as the marked line does.
     await tab.visit(mended);
     await tab.press("24");
     for (const part of [".age", ".title", ".note"]) await expectLegible(tab, `#row-4 ${part}`);
 
     await tab.press("See the first carpet");
     await tab.press("Sound");
-    for (const part of [".tally", ".tools"]) await expectLegible(tab, `${part} [aria-pressed=true]`);
+    await expectLegible(tab, ".tally [aria-pressed=true]");
+    await expectLegible(tab, ".tools [aria-pressed=true]");
   }
 });

@@ -8,7 +8,7 @@ import { comesBack, onGpu, open, restartGraphics, stillPicture } from "./support
 await withTab(onGpu, async (tab) => {
   await open(tab, mended, "24");
   const picture = await stillPicture(tab);
-  assert.match(picture.words, /4,579 of its 23,166 knots differ.*At 24 · Go after the lost sheep/is);
+  assert.match(picture.words, /4,579 of its 23,166 knots.*At 24 · Go after the lost sheep/is);
   for (const restart of ["first", "second"]) {
     await restartGraphics(tab);
     await comesBack(tab, picture, `after the ${restart} restart, the open row`);

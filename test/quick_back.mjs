@@ -1,6 +1,6 @@
 #!/usr/bin/env node
-// The router holds back the address after some 50 quick changes, which it never does in a page test.
-// Back would then start from an earlier place in the history, so a press may only make one change.
+// The router holds back the address after some 50 quick changes, though never in a page test. Back
+// would then start from an earlier place in the history, so a press may only make one change.
 import assert from "node:assert/strict";
 import { setTimeout as sleep } from "node:timers/promises";
 import { until, withTab } from "./support/chromium.mjs";

@@ -21,9 +21,9 @@ async function copyLink(tab) {
   const rows = await rowsOn(tab);
   await tab.run(() => navigator.clipboard.writeText(""));
   await tab.press("Link");
-  let link;
-  await until(async () => (link = await tab.run(() => navigator.clipboard.readText())), "nothing was copied");
-  return { rows, link };
+  const copied = () => tab.run(() => navigator.clipboard.readText());
+  await until(copied, "nothing was copied");
+  return { rows, link: await copied() };
 }
 
 async function expectLinksOpen(tab, copies) {
@@ -58,12 +58,13 @@ await withTab([], async (tab) => {
   for (let step = 0, draw = 1; step < 150; step++) {
     draw = (draw * 48271) % 2147483647;
     await tab.run((draw) => {
-      const buttons = document.querySelectorAll("#panel button:enabled, .tools > :last-child:enabled");
+      const buttons = document.querySelectorAll(":is(#panel button, .tools > :last-child):enabled");
       buttons[draw % buttons.length].click();
     }, draw);
     await tab.nextFrame();
     const canCopy = await tab.run(() => {
-      return !!document.querySelector(".rows .title") && !document.querySelector(".tally [aria-pressed=true]");
+      const isComparing = document.querySelector(".tally [aria-pressed=true]");
+      return !isComparing && !!document.querySelector(".rows .title");
     });
     if (canCopy) copies.push(await copyLink(tab));
   }

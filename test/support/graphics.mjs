@@ -41,13 +41,14 @@ export async function stillPicture(tab) {
   return last;
 }
 
-// From one load to the next, Chromium smooths the edges of the marks on the warp in one of two ways,
-// which are up to 21 levels apart. That's on the first canvas, and the others have to be identical.
+// From one load to the next, Chromium smooths the edges of the marks on the warp in one of two
+// ways, up to 21 levels apart. That's on the first canvas, and the others have to be identical.
 async function isAsItWas(tab, before) {
   const now = await drawn(tab);
   if (now.words != before.words) return false;
   if (!isDeepStrictEqual(now.canvases.slice(1), before.canvases.slice(1))) return false;
-  const [frame, oldFrame] = [await tab.pixels(now.canvases[0]), await tab.pixels(before.canvases[0])];
+  const frame = await tab.pixels(now.canvases[0]);
+  const oldFrame = await tab.pixels(before.canvases[0]);
   return oldFrame.every((level, at) => Math.abs(level - frame[at]) <= 24);
 }
 
