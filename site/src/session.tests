@@ -163,3 +163,31 @@ test "whatever was done, the life that Back leaves for the welcome can be gone o
     if draws.below(2) == 0 { tab.back() }
   }
 }
+
+test "Back to a link that can't be woven says so again, with an offer that a reload drops" {
+  complaint = "That link doesn’t spell a carpet that she could weave, so here is another."
+  tab = open_tab("/?life=baa")
+  expect tab.is_visible(complaint)
+  tab.click("Weave her life")
+  tab.click("Follow the goats")
+  tab.back()
+  expect tab.is_visible(complaint)
+  tab.click(offer)
+  expect tab.address() == "/?life=b"
+  tab.back()
+  tab.reload()
+  expect tab.is_visible(complaint)
+  expect tab.texts(css(".welcome button")) == ["Weave her life", "Unpick this carpet"]
+}
+
+test "a band that's pressed on the welcome is open, and going on with its life opens no row" {
+  tab = open_tab("/")
+  tab.click(css("#row-6"))
+  expect tab.address() == "/?life=aaabbbaacbac"
+  expect tab.texts(css("#detail")) == ["At 35 · Weave the great carpet"]
+  expect tab.is_visible("Of the 12 ways to unpick an earlier row, 11 leave this standing.")
+  tab.back()
+  tab.click(offer)
+  expect tab.texts(css("#heading")) == ["The carpet is finished"]
+  expect tab.count(css("#detail, .rows [aria-pressed=true]")) == 0
+}

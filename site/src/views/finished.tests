@@ -205,6 +205,19 @@ test "mending the last hole makes the carpet whole, and compares the two lives" 
     == ["I picked her up, and could not put her down.", "A darn or two, some color that is new,"]
 }
 
+test "an unpicking that nothing hung on lists no change, but compares what she has" {
+  tab = open_tab("/?life=cccccccccccc&then=accccccccccc")
+  expect tab.texts(css("#heading")) == ["11 of the 11 later rows would have happened anyway"]
+  expect tab.texts(css(".tally + .sung :is(h3, p)")) == [
+    "The carpet is whole",
+    "I lay awake some nights about that day,",
+    "And nothing hung upon it, either way.",
+  ]
+  expect tab.count(css(".changes li")) == 0
+  expect tab.texts(css(".belongings"))[..2]
+    == ["Only in this life: Nana", "Only in the first: reading"]
+}
+
 test "a mend can be changed, and the rows above it follow" {
   tab = unpick("Run away to the city", "Marry the beekeeper")
   tab.click("Take in the baby")

@@ -21,6 +21,33 @@ test "the song has each verse that holds, and names every substitute" {
   expect tab.count(css(".song")) == 0
 }
 
+test "the song is the first carpet's during a look at that" {
+  tab = open_tab("/?life=aaaaaaaaaaaa&then=bababa-aaaaa")
+  tab.click("Song")
+  expect tab.count(css(".song .verse")) == 11
+  expect tab.count(css(".difference", text: "Here there is a hole, and she only hums.")) == 1
+  for step in ["Close the song", "See the first carpet", "Song"] { tab.click(step) }
+
+  expect tab.count(css(".song .verse")) == 12 and tab.count(css(".difference")) == 0
+}
+
+test "a half-woven life has its song so far, and she goes on from it to one that Back keeps" {
+  tab = open_tab("/?life=bab")
+  tab.click("Song")
+  expect tab.texts(css(".song h3")) == ["At 7", "At 11", "At 15"]
+  tab.click("Close the song")
+  tab.click("Let her choose the rest")
+  finished = tab.address()
+  expect finished.starts_with("/?life=bab") and finished.size == "/?life=".size + 12
+  tab.click("New life")
+  expect tab.address() == "/?life="
+  expect tab.is_visible(
+    "The loom is cleared. Your browser’s Back button brings the last carpet back."
+  )
+  tab.back()
+  expect tab.address() == finished
+}
+
 test "the link that's copied is this carpet's" {
   tab = open_tab(rewoven)
   tab.click("Link")
@@ -33,6 +60,14 @@ test "a link that's copied during a look at the first carpet opens the rewoven o
   tab.click("See the first carpet")
   tab.click("Link")
   expect (tab.copied() else "").ends_with(rewoven)
+}
+
+test "an address that unpicks nothing opens the first carpet, whose link has no `then`" {
+  tab = open_tab("/?life=aaaaaaaaaaaa&then=aaaaaaaaaaaa")
+  expect tab.texts(css("#heading")) == ["The carpet is finished"]
+  expect tab.count(css(".note")) == 0
+  tab.click("Link")
+  expect (tab.copied() else "").ends_with("/?life=aaaaaaaaaaaa")
 }
 
 test "the picture is saved as a PNG" {
