@@ -1,11 +1,11 @@
 import test_tabs { BrowserTab, TestColor, css, open_blank_tab, open_tab, wait }
 import ./chart
-import ./samples { spelled }
 import ./story { chapters }
+import ./support/lives { home_life, spelled, with_goats, with_pilgrims, with_school }
 
 with test_tabs
 
-const home_life = "/?life=aaaaaaaaaaaa"
+const home_address = "/?life=aaaaaaaaaaaa"
 
 // Long enough for the shuttle to cross the whole carpet, and for the loose wool to fall.
 const weaving_time = 5s
@@ -49,7 +49,7 @@ fn swatches(tab: BrowserTab, rows: Int) -> List<TestColor> {
 // Reads a knot from every line of the canvas, going across as it goes up, and returns the lines
 // where it isn't the chart's.
 fn lines_unlike_chart(tab: BrowserTab, code: Str) -> List<Int> {
-  knots = chart.of_carpet(spelled("aaaaaaaaaaaa", code))
+  knots = chart.of_carpet(spelled(home_life, code))
   size = tab.bounding_box(css("#knots")).width / 153.0
   var unlike = List<Int>()
   for line in 0..198 {
@@ -68,13 +68,13 @@ fn lines_unlike_chart(tab: BrowserTab, code: Str) -> List<Int> {
 
 test "every line of the canvas follows the chart, through an unpicking, a mend and a restoring" {
   set_time_limit(120s)
-  tab = open_woven(home_life)
-  expect lines_unlike_chart(tab, "aaaaaaaaaaaa") == []
+  tab = open_woven(home_address)
+  expect lines_unlike_chart(tab, home_life) == []
   tab.click(css("#row-5"))
   for (step, code) in [
-    ("Walk with the pilgrims", "aaaaaca-aaaa"),
+    ("Walk with the pilgrims", with_pilgrims),
     ("Dig out and begin again", "aaaaacacaaaa"),
-    ("Put the first choice back", "aaaaaaaaaaaa"),
+    ("Put the first choice back", home_life),
   ] {
     tab.click(step)
     wait(weaving_time)
@@ -101,7 +101,7 @@ test "each row is painted with its own choice's ground and figures" {
 }
 
 test "a hole shows the bare warp until it's mended, and the earlier rows never change" {
-  tab = open_woven(home_life)
+  tab = open_woven(home_address)
   before = swatches(tab, 5)
   tab.click(css("#row-5"))
   tab.click("Walk with the pilgrims")
@@ -116,7 +116,7 @@ test "a hole shows the bare warp until it's mended, and the earlier rows never c
 
 test "restoring repaints the first carpet, even while the shuttle is still tearing it" {
   set_time_limit(120s)
-  tab = open_woven(home_life)
+  tab = open_woven(home_address)
   before = swatches(tab, 12)
   tab.click(css("#row-0"))
   tab.click("Follow the goats")
@@ -132,7 +132,7 @@ test "restoring repaints the first carpet, even while the shuttle is still teari
 test "the first carpet is shown at once, and so is everything if motion is reduced" {
   tab = open_blank_tab()
   tab.set_reduced_motion(true)
-  tab.visit("{home_life}&then=ba----------")
+  tab.visit("{home_address}&then=ba----------")
   wait(100ms)
   expect knot(tab, 11, 58, 7).a == 255 and knot(tab, 11, 22, 7).a == 0
   tab.set_reduced_motion(false)
@@ -146,7 +146,7 @@ type WayBack = restoring | second_press | first_choice | forward
 test "however a look at the first carpet ends, the next unpicking is woven line by line" {
   set_time_limit(120s)
   way = each(WayBack.restoring, :second_press, :first_choice, :forward)
-  tab = open_tab("{home_life}&then=bababa-aaaaa")
+  tab = open_tab("{home_address}&then=bababa-aaaaa")
   tab.set_frame_rate(4)
 
   // This leaves the first carpet for Forward to go to.
@@ -188,7 +188,7 @@ test "a thread rings the figure that was needed, and the one in the row that bro
 // lane of each figure that's needed or leaned on, and in no other. A substitute's begins with
 // white.
 fn expect_threads_shown(tab: BrowserTab, code: Str) {
-  carpet = spelled("aaaaaaaaaaaa", code)
+  carpet = spelled(home_life, code)
   var ends = Set<(Int, Int)>(), white = Set<(Int, Int)>()
   for row, band in carpet.bands {
     first = carpet.first.bands[row]
@@ -216,21 +216,20 @@ fn expect_threads_shown(tab: BrowserTab, code: Str) {
 
 test "the threads on the canvas are those of the carpet that's showing, with substitutes marked" {
   set_time_limit(120s)
-  (title, code) =
-    each(("Listen at the school", "caaaaaaaaaaa"), ("Follow the goats", "ba----------"))
-  tab = open_woven(home_life)
+  (title, code) = each(("Listen at the school", with_school), ("Follow the goats", with_goats))
+  tab = open_woven(home_address)
   tab.click(css("#row-0"))
   tab.click(title)
   wait(weaving_time)
   expect_threads_shown(tab, code)
   tab.click("See the first carpet")
   wait(200ms)
-  expect_threads_shown(tab, "aaaaaaaaaaaa")
+  expect_threads_shown(tab, home_life)
 }
 
 test "picking a row shades the rows that no thread joins to it" {
   // At 24 she needed Anush, from 15, and the house that it brought was needed at 29.
-  tab = open_woven(home_life)
+  tab = open_woven(home_address)
   tab.click(css("#row-4"))
   wait(100ms)
   for row in 0..12 {
@@ -243,7 +242,7 @@ test "the page fits a phone either way up, and keeps the row in hand in sight" {
   (width, height) = each((360, 740), (844, 390))
   tab = open_blank_tab()
   tab.resize(width, height)
-  tab.visit("{home_life}&then=ba----------")
+  tab.visit("{home_address}&then=ba----------")
   for part in ["html", ".stage", ".panel", ".tools"] {
     expect not tab.overflows_horizontally(css(part))
   }
@@ -300,21 +299,21 @@ fn expect_way_to_mends(tab: BrowserTab, age: Int) {
 }
 
 test "on a phone, a button beneath the verse and the heading leads to the next hole's cards" {
-  tab = open_on_phone("{home_life}&then=baba--------")
+  tab = open_on_phone("{home_address}&then=baba--------")
   tab.click("Go after the lost sheep")
   expect_way_to_mends(tab, 35)
   expect not is_in_sight(tab, "[aria-label='Trade at the sea myself']")
   tab.click("Mend the hole at 35")
   expect is_in_sight(tab, "[aria-label='Trade at the sea myself']") and is_in_sight(tab, "#cards")
   expect tab.is_focused(css("#alternatives"))
-  expect tab.address() == "{home_life}&then=bababa-aaaaa"
+  expect tab.address() == "{home_address}&then=bababa-aaaaa"
   tab.click("Trade at the sea myself")
   expect tab.count(css(".to-mends")) == 0
 }
 
 test "the way to the mends is in sight however the lowest hole comes up, and only then" {
   set_time_limit(120s)
-  tab = open_on_phone("{home_life}&then=bababa-aaaaa")
+  tab = open_on_phone("{home_address}&then=bababa-aaaaa")
   expect_way_to_mends(tab, 35)
   for (away, back) in [
     (css("#row-6"), "Close this row"),
@@ -343,7 +342,7 @@ test "the way to the mends is in sight however the lowest hole comes up, and onl
 
 test "nothing that's pressed at random makes the page panic" {
   set_time_limit(120s)
-  tab = open_tab(each("/", "{home_life}&then=bababa-aaaaa"))
+  tab = open_tab(each("/", "{home_address}&then=bababa-aaaaa"))
   tab.set_frame_rate(4)
   tab.run_random_steps(60)
 }
@@ -373,10 +372,10 @@ fn knots_differing(tab: BrowserTab) -> Text { tab.texts(css(".knots"))[0].cut(' 
 
 test "the shuttle ties a mend's stitches, and leaves the holes bare" {
   set_time_limit(120s)
-  tab = open_woven("{home_life}&then=ba----------")
+  tab = open_woven("{home_address}&then=ba----------")
   expect outlines(tab) == "" and knots_differing(tab) == "10,028"
   tab.click("Stay and nurse Mother")
-  expect tab.address() == "{home_life}&then=bac-aa-aaaaa"
+  expect tab.address() == "{home_address}&then=bac-aa-aaaaa"
   expect not is_stitched(tab, 3, 9, 14)
   wait(weaving_time)
   expect outlines(tab) == "- 15 -"
@@ -388,13 +387,13 @@ test "the shuttle ties a mend's stitches, and leaves the holes bare" {
 }
 
 test "the unpicked row has no stitches, and a mend in the top row has all four sides" {
-  expect outlines(open_woven("{home_life}&then=aacaaaaaaaaa")) == ""
+  expect outlines(open_woven("{home_address}&then=aacaaaaaaaaa")) == ""
   expect outlines(open_woven("/?life=ccccccbbcccb&then=cccaccbbcccc")) == "- 80 -"
 }
 
 test "a mend's stitches go when it's undone, and come back with Back" {
   set_time_limit(120s)
-  tab = open_woven("{home_life}&then=bababa-aaaaa")
+  tab = open_woven("{home_address}&then=bababa-aaaaa")
 
   // Without the stitches, 4,279 knots differ. Each of the four seams adds 75, and the sides add
   // none, since a mend's ground differs already.
@@ -402,7 +401,7 @@ test "a mend's stitches go when it's undone, and come back with Back" {
   tab.click(css("#row-2"))
   tab.click("Stay and nurse Mother")
   wait(weaving_time)
-  expect tab.address() == "{home_life}&then=bac-aa-aaaaa" and outlines(tab) == "- 15 -"
+  expect tab.address() == "{home_address}&then=bac-aa-aaaaa" and outlines(tab) == "- 15 -"
   expect lines_unlike_chart(tab, "bac-aa-aaaaa") == []
   tab.back()
   wait(weaving_time)
@@ -411,7 +410,7 @@ test "a mend's stitches go when it's undone, and come back with Back" {
 
 test "the first carpet has no stitches, whether it's looked at or put back" {
   set_time_limit(120s)
-  tab = open_woven("{home_life}&then=bababa-aaaaa")
+  tab = open_woven("{home_address}&then=bababa-aaaaa")
   for expected in ["", "- 15 - - 24 -"] {
     tab.click("See the first carpet")
     wait(200ms)
@@ -424,7 +423,7 @@ test "the first carpet has no stitches, whether it's looked at or put back" {
 }
 
 test "on a phone, the whole outline of a mend two rows below the hole is in sight" {
-  tab = open_on_phone("{home_life}&then=bababa-aaaaa")
+  tab = open_on_phone("{home_address}&then=bababa-aaaaa")
   wait(100ms)
   expect outlines(tab) == "- 15 - - 24 -"
   (stage, row) = (tab.bounding_box(css(".stage")), tab.bounding_box(css("#row-4")))

@@ -1,4 +1,4 @@
-import ./samples { ends, gaining, needing, spending, woven }
+import ./support/samples { ends, gaining, needing, spending, woven }
 
 test "a need takes the first of its ways that she has" {
   bands = woven([gaining([:idris]), gaining([:mare]), needing([:davit, :mare, :idris])])

@@ -1,4 +1,4 @@
-import ./samples { ends, finished, gaining, needing, spending }
+import ./support/samples { ends, finished, gaining, needing, spending }
 
 // A row is H for a hole, and otherwise the first letter of its title.
 fn outline(carpet: Carpet) -> Text {

@@ -1,8 +1,8 @@
-import ./samples { Pick, Row, lived, spelled }
+import ./support/lives {
+  Pick, Row, home_life, lived, spelled, with_goats, with_pilgrims, with_school, with_two_mends,
+}
 import ./telling { note }
 import ./things { Thing }
-
-const home_life = "aaaaaaaaaaaa"
 
 fn rows_of(knots: Knots, from: Int, to: Int) -> Knots {
   knots[band_bottom(from) * width..band_bottom(to) * width]
@@ -33,12 +33,12 @@ test "a band shows what it needed on the outside, and what it brought on the ins
 }
 
 test "a substitute's figure takes the place of the one that's gone" {
-  knots = chart(spelled(home_life, "caaaaaaaaaaa").bands)
+  knots = chart(spelled(home_life, with_school).bands)
   expect shows(knots, 3, 0, :leyla) and not shows(knots, 3, 0, :nana)
 }
 
 test "a change leaves the knots of earlier rows, and of rows that hold, as they were" {
-  carpet = spelled(home_life, "aaaaaca-aaaa")
+  carpet = spelled(home_life, with_pilgrims)
   (before, after) = (chart(carpet.first.bands), of_carpet(carpet))
   expect rows_of(after, 0, 5) == rows_of(before, 0, 5)
   expect rows_of(after, 5, 6) != rows_of(before, 5, 6)
@@ -68,7 +68,7 @@ test "any carpet shows each band's own figures, and an unpicking leaves the knot
 }
 
 test "the warp is bare only in holes, and above the last row woven" {
-  bands = spelled(home_life, "aaaaaca-aaaa").bands
+  bands = spelled(home_life, with_pilgrims).bands
   for row in 0..row_count {
     expect rows_of(chart(bands), row, row + 1).has(none) == (row == 7)
   }
@@ -77,7 +77,7 @@ test "the warp is bare only in holes, and above the last row woven" {
 }
 
 test "restoring the first choice restores every knot" {
-  var carpet = spelled(home_life, "bababa-aaaaa")
+  var carpet = spelled(home_life, with_two_mends)
   first = chart(spelled(home_life, home_life).bands)
   expect count_changed(first, of_carpet(carpet)) > 0
   carpet.restore()
@@ -121,10 +121,10 @@ fn outlines(knots: Knots) -> Text {
 test "each mend has an outline, and the unpicked row, the holes and the rows that hold have none" {
   (life, code, expected) = each(
     (home_life, home_life, ""),
-    (home_life, "ba----------", ""),
+    (home_life, with_goats, ""),
     (home_life, "aacaaaaaaaaa", ""),
     (home_life, "bac-aa-aaaaa", "- 15 -"),
-    (home_life, "bababa-aaaaa", "- 15 - - 24 -"),
+    (home_life, with_two_mends, "- 15 - - 24 -"),
     ("ccccccbbcccb", "cccaccbbcccc", "- 80 -"),
   )
   expect outlines(of_carpet(spelled(life, code))) == expected
@@ -146,9 +146,9 @@ test "the border above a mend in the top row is the first carpet's" {
 test "a carpet with no mends has the knots that it had before there were stitches" {
   (code, checksum) = each(
     (home_life, 525_563_253),
-    ("ba----------", 675_005_071),
+    (with_goats, 675_005_071),
     ("aacaaaaaaaaa", 777_377_660),
-    ("caaaaaaaaaaa", 318_674_291),
+    (with_school, 318_674_291),
   )
   var sum = 0
   for knot in of_carpet(spelled(home_life, code)) {

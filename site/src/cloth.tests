@@ -1,7 +1,7 @@
-import ./samples { spelled }
+import ./support/lives { home_life, spelled, with_two_mends }
 
 test "the cloth catches up with a chart, even after giving up on another" {
-  carpet = spelled("aaaaaaaaaaaa", "bababa-aaaaa")
+  carpet = spelled(home_life, with_two_mends)
   (first, second) = (chart.chart(carpet.first.bands), chart.of_carpet(carpet))
   var cloth = Cloth()
   expect cloth.lines_to_tie(first).size == chart.height

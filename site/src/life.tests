@@ -1,4 +1,4 @@
-import ./samples { gaining, needing, spending }
+import ./support/samples { gaining, needing, spending }
 
 test "a choice is refused until she has what it needs" {
   var life = Life()

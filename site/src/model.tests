@@ -6,8 +6,8 @@ import ./codes
 import ./fates { Fate, Mending, Odds, count_anyway, mending, odds }
 import ./forecast { Forecast, forecast }
 import ./sampler { Line, in_every_life, lines, most_hung_on }
-import ./samples { Pick, Row, lived }
 import ./story { chapters, row_count }
+import ./support/lives { Pick, Row, lived }
 import ./things { Thing }
 
 type Step = unpick(Row, Pick) | mend(Row, Pick) | restore

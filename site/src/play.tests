@@ -7,8 +7,8 @@ import ./chart { chart, of_carpet }
 import ./choices { Choice }
 import ./codes { spell }
 import ./fates { belongings }
-import ./samples { spelled }
 import ./story { chapters }
+import ./support/lives { home_life, sample_life, spelled }
 import ./verses { listed }
 
 with test_tabs
@@ -136,11 +136,11 @@ fn rework(tab: BrowserTab, row: Size, title: Str) {
 
 // Each play is a first life, then an unpicking and any mends, as a row and the option chosen there.
 const plays: List<(Text, List<(Size, Size)>)> = [
-  ("aaaaaaaaaaaa", [(0, 2)]),  // The row at 35 has two substitutes.
-  ("aaaaaaaaaaaa", [(2, 1)]),  // The row at 56 has one, and is a hole all the same.
-  ("aaaaaaaaaaaa", [(0, 1), (3, 2)]),  // The mend is the only one that's open to her.
-  ("aaaaaaaaaaaa", [(0, 1), (4, 1), (2, 1)]),  // A higher hole is mended before a lower one.
-  ("aaabbbaacbac", [(1, 2), (10, 1), (5, 2)]),  // The second mend changes what the first leans on.
+  (home_life, [(0, 2)]),                     // The row at 35 has two substitutes.
+  (home_life, [(2, 1)]),                     // The row at 56 has one, and is a hole all the same.
+  (home_life, [(0, 1), (3, 2)]),             // The mend is the only one that's open to her.
+  (home_life, [(0, 1), (4, 1), (2, 1)]),     // A higher hole is mended before a lower one.
+  (sample_life, [(1, 2), (10, 1), (5, 2)]),  // The second mend changes what the first leans on.
 ]
 
 test "whatever is unpicked and mended, the page tells each row's fate and names each substitute" {
@@ -168,7 +168,7 @@ test "as a life is woven, each card says which gifts she already has, and what w
   set_time_limit(120s)
 
   // She gains people, skills and possessions twice, and in the last life regains what she gave up.
-  life = each("aabbccabcccc", "bcccbacccccc", "aaabbbaacbac")
+  life = each("aabbccabcccc", "bcccbacccccc", sample_life)
   bands = spelled(life, life).bands
   tab = open_blank_tab()
   tab.set_reduced_motion(true)

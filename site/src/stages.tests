@@ -1,5 +1,5 @@
-import ./samples { Pick, Row, lived }
 import ./story { chapters }
+import ./support/lives { Pick, Row, lived }
 
 // Reads an address as the page does, from its two parts.
 fn opened(address: Str) -> Stage? {

@@ -1,28 +1,28 @@
 import ./carpet { Carpet }
-import ./samples { Pick, Row, lived, spelled }
 import ./story { chapters }
+import ./support/lives { Pick, Row, home_life, lived, spelled, with_goats, with_school }
 
 fn needed_by(row: Int, code: Str) -> List<Strand> {
-  carpet = spelled("aaaaaaaaaaaa", code)
+  carpet = spelled(home_life, code)
   strands(carpet.first.bands, carpet.bands).filter(strand => strand.need.row == row)
 }
 
 test "a strand runs from the figure that's needed to the one that was brought" {
-  expect needed_by(6, "aaaaaaaaaaaa") == [
+  expect needed_by(6, home_life) == [
     Strand { thing: :nana, need: Spot { row: 6, place: 0 }, source: Spot { row: 0, place: 2 } },
     Strand { thing: :knotting, need: Spot { row: 6, place: 1 }, source: Spot { row: 0, place: 1 } },
   ]
 }
 
 test "only a substitute's strand is marked" {
-  expect needed_by(3, "caaaaaaaaaaa").map(it => (it.thing, it.is_substitute))
+  expect needed_by(3, with_school).map(it => (it.thing, it.is_substitute))
     == [(:leyla, true), (:mare, false)]
-  expect needed_by(6, "caaaaaaaaaaa").map(it => (it.thing, it.is_substitute))
+  expect needed_by(6, with_school).map(it => (it.thing, it.is_substitute))
     == [(:anush, true), (:leyla, true)]
 }
 
 test "a hole has a loose end for what it lost" {
-  expect needed_by(3, "ba----------").map(it => (it.thing, it.source is none))
+  expect needed_by(3, with_goats).map(it => (it.thing, it.source is none))
     == [(:nana, true), (:mare, false)]
 }
 

@@ -1,7 +1,8 @@
-import ./samples { gaining, spelled, spending, woven }
+import ./support/lives { home_life, sample_life, spelled, with_pilgrims, with_school }
+import ./support/samples { gaining, spending, woven }
 
 test "a loss is put down to a sale if there was one" {
-  bands = spelled("aaaaaaaaaaaa", "aaaaaaaaaaaa").bands
+  bands = spelled(home_life, home_life).bands
   expect loss(bands[..5], :mare) == "She gave up the mare at 19."
   expect loss(bands[..5], :lute) == "She has come this far without the lute."
 }
@@ -14,20 +15,20 @@ test "a thing that was given up twice was lost the second time" {
 test "her last words follow how much had to change" {
   for (first, now, opening) in [
     ("cccccccccccc", "accccccccccc", "I lay awake"),
-    ("aaaaaaaaaaaa", "caaaaaaaaaaa", "I thought my whole life"),
-    ("aaaaaaaaaaaa", "bababacaaaaa", "A darn or two"),
-    ("aaabbbaacbac", "baccbccacbcc", "I hardly know her"),
+    (home_life, with_school, "I thought my whole life"),
+    (home_life, "bababacaaaaa", "A darn or two"),
+    (sample_life, "baccbccacbcc", "I hardly know her"),
   ] {
     expect last_words(spelled(first, now))[0].starts_with(opening)
   }
 }
 
 test "a note names each of a row's substitutes, and nothing that stayed" {
-  carpet = spelled("aaaaaaaaaaaa", "caaaaaaaaaaa")
+  carpet = spelled(home_life, with_school)
   expect note(carpet, 6) == "Anush for Nana, Leyla for fine knotting"
   expect note(carpet, 3) == "Leyla for Nana"
   expect note(carpet, 4) == "held"
-  expect note(spelled("aaaaaaaaaaaa", "aaaaaca-aaaa"), 3) is none
+  expect note(spelled(home_life, with_pilgrims), 3) is none
 }
 
 expect counted(:hole, 2) == "2 holes"

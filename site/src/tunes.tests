@@ -1,7 +1,7 @@
-import ./samples { spelled }
+import ./support/lives { home_life, spelled, with_school }
 
 test "a substitute changes the tune of its own line, and no other" {
-  carpet = spelled("aaaaaaaaaaaa", "caaaaaaaaaaa")
+  carpet = spelled(home_life, with_school)
   (before, after) = (tune(carpet.first.bands[2]), tune(carpet.bands[2]))
   expect before.size == 18
   expect after[..6] == before[..6] and after[12..] == before[12..]

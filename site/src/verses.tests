@@ -1,6 +1,6 @@
-import ./samples { woven }
 import ./story { chapters }
 import ./story/youth
+import ./support/samples { woven }
 
 test "a verse names what the band really used" {
   for (first, line) in [

@@ -1,5 +1,5 @@
 import test_tabs { BrowserTab, css, open_blank_tab, open_tab }
-import ./samples { spelled }
+import ./support/lives { home_life, spelled, with_school }
 import ./tunes { phrase }
 
 type Listener {}
@@ -13,7 +13,7 @@ with test_tabs, Speaker = Listener {}
 fn heard() -> List<Note> { Speaker.play.calls.last()?.args.notes else [] }
 
 test "she keeps to the verse in the panel while the first carpet is on the loom" {
-  rewoven = spelled("aaaaaaaaaaaa", "caaaaaaaaaaa").bands[0]
+  rewoven = spelled(home_life, with_school).bands[0]
   tab = open_tab("/?life=aaaaaaaaaaaa&then=caaaaaaaaaaa")
   tab.click("Sound")
   expect heard() == tune(rewoven)

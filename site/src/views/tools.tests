@@ -1,6 +1,6 @@
 import test_tabs { becomes_true, css, open_tab }
 import ../chart { chart }
-import ../samples { spelled }
+import ../support/lives { home_life, spelled }
 
 with test_tabs
 
@@ -82,7 +82,7 @@ test "the picture is saved as a PNG" {
 test "the picture has the carpet's last row too" {
   set_time_limit(120s)
   tab = open_tab("/")
-  for at, life in ["aaaaaaaaaaaa", "aaaaaaaaaaac"] {
+  for at, life in [home_life, "aaaaaaaaaaac"] {
     tab.visit("/?life={life}")
     tab.click("Picture")
     expect becomes_true(10s, () => tab.downloads().size == at + 1)
