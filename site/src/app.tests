@@ -2,10 +2,9 @@ import test_tabs { BrowserTab, TestColor, css, open_blank_tab, open_tab, wait }
 import ./chart
 import ./story { chapters }
 import ./support/lives { home_life, spelled, with_goats, with_pilgrims, with_school }
+import ./support/tabs { home_address, mended_address, open_calm, rewoven_address }
 
 with test_tabs
-
-const home_address = "/?life=aaaaaaaaaaaa"
 
 // Long enough for the shuttle to cross the whole carpet, and for the loose wool to fall.
 const weaving_time = 5s
@@ -130,9 +129,7 @@ test "restoring repaints the first carpet, even while the shuttle is still teari
 }
 
 test "the first carpet is shown at once, and so is everything if motion is reduced" {
-  tab = open_blank_tab()
-  tab.set_reduced_motion(true)
-  tab.visit("{home_address}&then=ba----------")
+  tab = open_calm(rewoven_address(with_goats))
   wait(100ms)
   expect knot(tab, 11, 58, 7).a == 255 and knot(tab, 11, 22, 7).a == 0
   tab.set_reduced_motion(false)
@@ -146,7 +143,7 @@ type WayBack = restoring | second_press | first_choice | forward
 test "however a look at the first carpet ends, the next unpicking is woven line by line" {
   set_time_limit(120s)
   way = each(WayBack.restoring, :second_press, :first_choice, :forward)
-  tab = open_tab("{home_address}&then=bababa-aaaaa")
+  tab = open_tab(mended_address)
   tab.set_frame_rate(4)
 
   // This leaves the first carpet for Forward to go to.
@@ -242,7 +239,7 @@ test "the page fits a phone either way up, and keeps the row in hand in sight" {
   (width, height) = each((360, 740), (844, 390))
   tab = open_blank_tab()
   tab.resize(width, height)
-  tab.visit("{home_address}&then=ba----------")
+  tab.visit(rewoven_address(with_goats))
   for part in ["html", ".stage", ".panel", ".tools"] {
     expect not tab.overflows_horizontally(css(part))
   }
@@ -259,10 +256,7 @@ fn is_in_sight(tab: BrowserTab, part: Str) -> Bool {
 test "on any screen, each press brings its verse into sight, with the heading that has the focus" {
   set_time_limit(120s)
   (width, height) = each((844, 340), (667, 320), (360, 560), (1280, 600))
-  tab = open_blank_tab()
-  tab.set_reduced_motion(true)
-  tab.resize(width, height)
-  tab.visit("/?life=aaaaaaaaaa")
+  tab = open_calm("/?life=aaaaaaaaaa", size: (width, height))
   for control in [
     "Go to the surgeon",
     css("#row-3"),
@@ -281,13 +275,7 @@ test "on any screen, each press brings its verse into sight, with the heading th
   }
 }
 
-fn open_on_phone(address: Str) -> BrowserTab {
-  tab = open_blank_tab()
-  tab.set_reduced_motion(true)
-  tab.resize(390, 800)
-  tab.visit(address)
-  tab
-}
+const phone = (390, 800)
 
 fn expect_way_to_mends(tab: BrowserTab, age: Int) {
   expect tab.texts(css(".to-mends")) == ["Mend the hole at {age}"]
@@ -299,21 +287,21 @@ fn expect_way_to_mends(tab: BrowserTab, age: Int) {
 }
 
 test "on a phone, a button beneath the verse and the heading leads to the next hole's cards" {
-  tab = open_on_phone("{home_address}&then=baba--------")
+  tab = open_calm(rewoven_address("baba--------"), size: phone)
   tab.click("Go after the lost sheep")
   expect_way_to_mends(tab, 35)
   expect not is_in_sight(tab, "[aria-label='Trade at the sea myself']")
   tab.click("Mend the hole at 35")
   expect is_in_sight(tab, "[aria-label='Trade at the sea myself']") and is_in_sight(tab, "#cards")
   expect tab.is_focused(css("#alternatives"))
-  expect tab.address() == "{home_address}&then=bababa-aaaaa"
+  expect tab.address() == mended_address
   tab.click("Trade at the sea myself")
   expect tab.count(css(".to-mends")) == 0
 }
 
 test "the way to the mends is in sight however the lowest hole comes up, and only then" {
   set_time_limit(120s)
-  tab = open_on_phone("{home_address}&then=bababa-aaaaa")
+  tab = open_calm(mended_address, size: phone)
   expect_way_to_mends(tab, 35)
   for (away, back) in [
     (css("#row-6"), "Close this row"),
@@ -342,7 +330,7 @@ test "the way to the mends is in sight however the lowest hole comes up, and onl
 
 test "nothing that's pressed at random makes the page panic" {
   set_time_limit(120s)
-  tab = open_tab(each("/", "{home_address}&then=bababa-aaaaa"))
+  tab = open_tab(each("/", mended_address))
   tab.set_frame_rate(4)
   tab.run_random_steps(60)
 }
@@ -372,10 +360,10 @@ fn knots_differing(tab: BrowserTab) -> Text { tab.texts(css(".knots"))[0].cut(' 
 
 test "the shuttle ties a mend's stitches, and leaves the holes bare" {
   set_time_limit(120s)
-  tab = open_woven("{home_address}&then=ba----------")
+  tab = open_woven(rewoven_address(with_goats))
   expect outlines(tab) == "" and knots_differing(tab) == "10,028"
   tab.click("Stay and nurse Mother")
-  expect tab.address() == "{home_address}&then=bac-aa-aaaaa"
+  expect tab.address() == rewoven_address("bac-aa-aaaaa")
   expect not is_stitched(tab, 3, 9, 14)
   wait(weaving_time)
   expect outlines(tab) == "- 15 -"
@@ -387,13 +375,13 @@ test "the shuttle ties a mend's stitches, and leaves the holes bare" {
 }
 
 test "the unpicked row has no stitches, and a mend in the top row has all four sides" {
-  expect outlines(open_woven("{home_address}&then=aacaaaaaaaaa")) == ""
+  expect outlines(open_woven(rewoven_address("aacaaaaaaaaa"))) == ""
   expect outlines(open_woven("/?life=ccccccbbcccb&then=cccaccbbcccc")) == "- 80 -"
 }
 
 test "a mend's stitches go when it's undone, and come back with Back" {
   set_time_limit(120s)
-  tab = open_woven("{home_address}&then=bababa-aaaaa")
+  tab = open_woven(mended_address)
 
   // Without the stitches, 4,279 knots differ. Each of the four seams adds 75, and the sides add
   // none, since a mend's ground differs already.
@@ -401,7 +389,7 @@ test "a mend's stitches go when it's undone, and come back with Back" {
   tab.click(css("#row-2"))
   tab.click("Stay and nurse Mother")
   wait(weaving_time)
-  expect tab.address() == "{home_address}&then=bac-aa-aaaaa" and outlines(tab) == "- 15 -"
+  expect tab.address() == rewoven_address("bac-aa-aaaaa") and outlines(tab) == "- 15 -"
   expect lines_unlike_chart(tab, "bac-aa-aaaaa") == []
   tab.back()
   wait(weaving_time)
@@ -410,7 +398,7 @@ test "a mend's stitches go when it's undone, and come back with Back" {
 
 test "the first carpet has no stitches, whether it's looked at or put back" {
   set_time_limit(120s)
-  tab = open_woven("{home_address}&then=bababa-aaaaa")
+  tab = open_woven(mended_address)
   for expected in ["", "- 15 - - 24 -"] {
     tab.click("See the first carpet")
     wait(200ms)
@@ -423,7 +411,7 @@ test "the first carpet has no stitches, whether it's looked at or put back" {
 }
 
 test "on a phone, the whole outline of a mend two rows below the hole is in sight" {
-  tab = open_on_phone("{home_address}&then=bababa-aaaaa")
+  tab = open_calm(mended_address, size: phone)
   wait(100ms)
   expect outlines(tab) == "- 15 - - 24 -"
   (stage, row) = (tab.bounding_box(css(".stage")), tab.bounding_box(css("#row-4")))
@@ -432,9 +420,7 @@ test "on a phone, the whole outline of a mend two rows below the hole is in sigh
 
 test "going on with a finished carpet keeps its unpicking, its mends and their stitches" {
   set_time_limit(120s)
-  tab = open_blank_tab()
-  tab.set_reduced_motion(true)
-  tab.visit("/")
+  tab = open_calm("/")
   tab.click("Weave her life")
   for chapter in chapters { tab.click(chapter.choices[0].title) }
 
@@ -442,7 +428,7 @@ test "going on with a finished carpet keeps its unpicking, its mends and their s
 
   tab.back()
   tab.click("Go on with her life")
-  expect tab.address() == "/?life=aaaaaaaaaaaa&then=baba--------"
+  expect tab.address() == rewoven_address("baba--------")
   wait(100ms)
   expect outlines(tab) == "- 15 -"
   tab.back()

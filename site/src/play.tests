@@ -9,6 +9,7 @@ import ./codes { spell }
 import ./fates { belongings }
 import ./story { chapters }
 import ./support/lives { home_life, sample_life, spelled }
+import ./support/tabs { open_calm }
 import ./verses { listed }
 
 with test_tabs
@@ -147,9 +148,7 @@ test "whatever is unpicked and mended, the page tells each row's fate and names 
   set_time_limit(120s)
   (life, steps) = plays[each(0..plays.size)]
   var carpet = spelled(life, life), alone = copy carpet
-  tab = open_blank_tab()
-  tab.set_reduced_motion(true)
-  tab.visit("/?life={life}")
+  tab = open_calm("/?life={life}")
   first_rows = tab.texts(css(".rows button"))
   for at, (row, option) in steps {
     choice = chapters[row].choices[option]
@@ -170,9 +169,7 @@ test "as a life is woven, each card says which gifts she already has, and what w
   // She gains people, skills and possessions twice, and in the last life regains what she gave up.
   life = each("aabbccabcccc", "bcccbacccccc", sample_life)
   bands = spelled(life, life).bands
-  tab = open_blank_tab()
-  tab.set_reduced_motion(true)
-  tab.visit("/")
+  tab = open_calm("/")
   tab.click("Weave her life")
   for row, band in bands {
     expect_cards_tell(tab, bands[..row])

@@ -1,5 +1,8 @@
 import random
 import test_tabs { BrowserTab, css, open_blank_tab, open_tab, wait }
+import ./support/tabs {
+  home_address, mended_address, open_calm, rewoven_address, sample_address, undid,
+}
 
 with test_tabs
 
@@ -15,16 +18,16 @@ test "a life that's half woven is still there after a reload" {
 }
 
 test "a link opens the same carpet, with its holes and mends" {
-  tab = open_tab("/?life=aaaaaaaaaaaa")
+  tab = open_tab(home_address)
   tab.click(css("#row-0"))
   tab.click("Follow the goats")
   tab.click("Join the salt caravan")
   tab.click("Go after the lost sheep")
-  expect tab.address() == "/?life=aaaaaaaaaaaa&then=bababa-aaaaa"
+  expect tab.address() == mended_address
   friend = open_tab(tab.address(), browser: "friend")
   expect friend.texts(css(".rows button")) == tab.texts(css(".rows button"))
   friend.click("Put the first choice back")
-  expect friend.address() == "/?life=aaaaaaaaaaaa"
+  expect friend.address() == home_address
 }
 
 test "Back returns to the welcome, and Forward to the carpet" {
@@ -37,24 +40,19 @@ test "Back returns to the welcome, and Forward to the carpet" {
 }
 
 test "a link that can't be woven says so, and the page still works" {
-  tab = open_tab(
-    each("/?life=baa", "/?then=aaa", "/?life=aa&then=ca", "/?life=aaaaaaaaaaaa&then=b")
-  )
+  tab = open_tab(each("/?life=baa", "/?then=aaa", "/?life=aa&then=ca", rewoven_address("b")))
   expect tab.count(css(".alert")) == 1
   tab.click("Weave her life")
   expect tab.texts(css("#heading")) == ["Row 1 of 12 · Age 7"]
 }
 
 test "Back brings back the mends that putting the first choice back undid" {
-  mended = "/?life=aaaaaaaaaaaa&then=bababa-aaaaa"
   tab = open_tab("/")
-  tab.visit(mended)
+  tab.visit(mended_address)
   tab.click("Put the first choice back")
-  expect tab.is_visible(
-    "That undid 2 mends. Your browser’s Back button brings the last carpet back."
-  )
+  expect tab.is_visible(undid("2 mends"))
   tab.back()
-  expect tab.address() == mended
+  expect tab.address() == mended_address
   expect tab.count(css(".note.mended")) == 2
 }
 
@@ -80,10 +78,8 @@ test "Back returns to each carpet whose mends a press undid, and to no other" {
     (0, "Follow the goats"),
     (0, "Put the first choice back"),
   ]
-  tab = open_blank_tab()
-  tab.set_reduced_motion(true)
-  tab.visit("/")
-  tab.visit("/?life=aaaaaaaaaaaa")
+  tab = open_calm("/")
+  tab.visit(home_address)
   var kept: List<Text> = ["/"]
   for (row, control) in presses {
     (address, mends) = (tab.address(), mends_shown(tab, row))
@@ -142,10 +138,8 @@ fn press_any(tab: BrowserTab, edit draws: random.Rng) {
 test "whatever was done, the life that Back leaves for the welcome can be gone on with" {
   set_time_limit(120s)
   var draws = random.new(each(0..8))
-  tab = open_blank_tab()
-  tab.set_reduced_motion(true)
+  tab = open_calm("/")
   tab.set_frame_rate(4)
-  tab.visit("/")
   for _ in 0..5 {
     for _ in 0..=draws.below(6) { press_any(tab, edit draws) }
 
@@ -183,7 +177,7 @@ test "Back to a link that can't be woven says so again, with an offer that a rel
 test "a band that's pressed on the welcome is open, and going on with its life opens no row" {
   tab = open_tab("/")
   tab.click(css("#row-6"))
-  expect tab.address() == "/?life=aaabbbaacbac"
+  expect tab.address() == sample_address
   expect tab.texts(css("#detail")) == ["At 35 · Weave the great carpet"]
   expect tab.is_visible("Of the 12 ways to unpick an earlier row, 11 leave this standing.")
   tab.back()

@@ -1,5 +1,6 @@
 import test_tabs { BrowserTab, css, open_blank_tab, open_tab }
 import ./support/lives { home_life, spelled, with_school }
+import ./support/tabs { open_calm, rewoven_address }
 import ./tunes { phrase }
 
 type Listener {}
@@ -14,7 +15,7 @@ fn heard() -> List<Note> { Speaker.play.calls.last()?.args.notes else [] }
 
 test "she keeps to the verse in the panel while the first carpet is on the loom" {
   rewoven = spelled(home_life, with_school).bands[0]
-  tab = open_tab("/?life=aaaaaaaaaaaa&then=caaaaaaaaaaa")
+  tab = open_tab(rewoven_address(with_school))
   tab.click("Sound")
   expect heard() == tune(rewoven)
   tab.click("See the first carpet")
@@ -34,9 +35,7 @@ fn tune_shown(tab: BrowserTab) -> List<Note> {
 
 test "after any kind of press, she hums the words that the panel shows, until the sound is off" {
   set_time_limit(120s)
-  tab = open_blank_tab()
-  tab.set_reduced_motion(true)
-  tab.visit("/?life=aaaaaaaaa")
+  tab = open_calm("/?life=aaaaaaaaa")
   expect heard() == []
   for control in [
     "Sound",

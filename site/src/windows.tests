@@ -1,18 +1,9 @@
 // The page in windows of every size and shape, from 320 by 256 up.
 import random
 import test_tabs { BoundingBox, BrowserTab, css, open_blank_tab }
+import ./support/tabs { mended_address, open_calm }
 
 with test_tabs
-
-const mended = "/?life=aaaaaaaaaaaa&then=bababa-aaaaa"
-
-fn open_at(address: Str, width: Int, height: Int) -> BrowserTab {
-  tab = open_blank_tab()
-  tab.set_reduced_motion(true)
-  tab.resize(width, height)
-  tab.visit(address)
-  tab
-}
 
 // A scroll stops at a whole pixel, so this allows for one.
 fn is_within(inner: BoundingBox, outer: BoundingBox) -> Bool {
@@ -46,7 +37,7 @@ fn expect_lines_scroll_into_sight(tab: BrowserTab, panel: BoundingBox) {
 test "in a small, wide window, a row can be pressed and read, and the foot reached" {
   set_time_limit(120s)
   (width, height) = each((412, 400), (390, 380), (500, 480), (568, 320), (320, 256))
-  tab = open_at(mended, width, height)
+  tab = open_calm(mended_address, size: (width, height))
   expect_page_fits(tab, width, height)
   tab.click(css("#row-4"))
   expect is_within(tab.bounding_box(css("#row-4")), tab.bounding_box(css(".stage")))
@@ -78,7 +69,7 @@ fn sizes_to_try(least: Int, most: Int) -> List<Int> {
 test "the page fits as a window is widened, whatever its height" {
   set_time_limit(120s)
   height = each(256, 481, 640)
-  tab = open_at(mended, 320, height)
+  tab = open_calm(mended_address, size: (320, height))
   for width in sizes_to_try(320, 960) {
     tab.resize(width, height)
     expect_page_fits(tab, width, height)
@@ -93,7 +84,10 @@ test "in any window, the row in hand is in sight, and each woven row can be seen
   // Squaring makes small windows the likeliest.
   var draws = random.new(seed)
   (width, height) = (320 + draws.below(41).pow(2), 256 + draws.below(31).pow(2))
-  tab = open_at(if is_finished { mended } else { "/?life=aaaaaaa" }, width, height)
+  tab = open_calm(
+    if is_finished { mended_address } else { "/?life=aaaaaaa" },
+    size: (width, height),
+  )
   stage = tab.bounding_box(css(".stage"))
   expect is_within(tab.bounding_box(css("#row-6")), stage)
   for row in 0..if is_finished { 12 } else { 7 } {
@@ -106,6 +100,6 @@ test "in any window, the row in hand is in sight, and each woven row can be seen
 }
 
 test "a low stage with a large carpet still shows the whole row in hand" {
-  tab = open_at(mended, 560, 256)
+  tab = open_calm(mended_address, size: (560, 256))
   expect is_within(tab.bounding_box(css("#row-6")), tab.bounding_box(css(".stage")))
 }

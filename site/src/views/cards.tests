@@ -1,4 +1,6 @@
 import test_tabs { BrowserTab, css, open_tab }
+import ../support/lives { with_goats }
+import ../support/tabs { home_address, mended_address, rewoven_address, undid }
 
 with test_tabs
 
@@ -7,7 +9,7 @@ fn foretold(tab: BrowserTab, title: Str) -> List<Text> {
 }
 
 test "each mend says what it would bring back, and one that can't be pressed foretells nothing" {
-  address = "/?life=aaaaaaaaaaaa&then=ba----------"
+  address = rewoven_address(with_goats)
   tab = open_tab(address)
   expect foretold(tab, "Join the salt caravan") == ["Would bring back 19."]
   expect foretold(tab, "Stay and nurse Mother")
@@ -21,12 +23,12 @@ test "each mend says what it would bring back, and one that can't be pressed for
 }
 
 test "a mend can bring one row back in place of its mend, and cost another" {
-  tab = open_tab("/?life=aaaaaaaaaaaa&then=bababa-aaaaa")
+  tab = open_tab(mended_address)
   tab.click(css("#row-2"))
   expect foretold(tab, "Stay and nurse Mother")
     == ["Would bring back 24.", "Would cost 19.", "Would undo the mend at 24."]
   tab.click("Stay and nurse Mother")
-  expect tab.address() == "/?life=aaaaaaaaaaaa&then=bac-aa-aaaaa"
+  expect tab.address() == rewoven_address("bac-aa-aaaaa")
 }
 
 test "a mend that would only cost a row says only that" {
@@ -42,13 +44,11 @@ test "a mend names the mends that would go, to their first event or to a hole" {
   tab.click("Say no, and plant trees")
   expect tab.address() == "/?life=bbbbbabbccaa&then=cb-c-a-bccb-"
   expect tab.texts(css("#row-6 .note, #row-10 .note")) == ["a hole", "mended"]
-  expect tab.is_visible(
-    "That undid 2 mends. Your browser’s Back button brings the last carpet back."
-  )
+  expect tab.is_visible(undid("2 mends"))
 }
 
 test "cards for weaving and unpicking foretell nothing" {
-  tab = open_tab(each("/?life=ba", "/?life=aaaaaaaaaaaa", "/?life=aaaaaaaaaaaa&then=bababa-aaaaa"))
+  tab = open_tab(each("/?life=ba", home_address, mended_address))
   tab.click(css("#row-0"))
   expect tab.count(css(".option:enabled")) == 2 and tab.count(css(".prospect")) == 0
 }

@@ -1,4 +1,6 @@
 import test_tabs { BrowserTab, css, open_tab }
+import ../support/lives { with_goats, with_pilgrims, with_school }
+import ../support/tabs { home_address, mended_address, rewoven_address, sample_address }
 
 with test_tabs
 
@@ -34,7 +36,7 @@ test "substitutes keep the later rows, and are named beside them and in the vers
 }
 
 test "a row with two substitutes names both, wherever the page speaks of it" {
-  tab = open_tab("/?life=aaaaaaaaaaaa&then=caaaaaaaaaaa")
+  tab = open_tab(rewoven_address(with_school))
   expect tab.texts(css("#row-6 .note")) == ["Anush for Nana, Leyla for fine knotting"]
   expect tab.texts(css(".changes li")) == [
     "At 15, reading stood in for fine knotting.",
@@ -55,7 +57,7 @@ test "a row with two substitutes names both, wherever the page speaks of it" {
 }
 
 test "a substitute for just the second need is put down to that need" {
-  tab = open_tab("/?life=aaaaaaaaaaaa&then=abaaaaaaaaaa")
+  tab = open_tab(rewoven_address("abaaaaaaaaaa"))
   tab.click(css("#row-3"))
   expect tab.texts(css(".leaning")) == [
     "A go-between: Nana, from when she was 7",
@@ -98,16 +100,16 @@ test "a hole says so when a substitute that would have saved it was given up ear
 
 test "a hole doesn't say that she gave up what it would have cost" {
   // There's no wedding, so the mare isn't sold for its dowry.
-  tab = open_tab("/?life=aaaaaaaaaaaa&then=ba----------")
+  tab = open_tab(rewoven_address(with_goats))
   tab.click(css("#row-3"))
   expect tab.texts(css(".leaning"))[1] == "A dowry: the mare, from when she was 11"
 }
 
 test "a mend's card and its detail keep what it brings apart from what she already has" {
   lists: List<Text> = ["Brings the flock", "Already in her life: Idris"]
-  tab = open_tab("/?life=aaaaaaaaaaaa&then=baba--------")
+  tab = open_tab(rewoven_address("baba--------"))
   expect tab.texts(css("[aria-label='Go after the lost sheep'] .gifts")) == lists
-  tab.visit("/?life=aaaaaaaaaaaa&then=bababa-aaaaa")
+  tab.visit(mended_address)
   tab.click(css("#row-4"))
   expect tab.texts(css(".detail .gifts")) == lists
 }
@@ -118,7 +120,7 @@ fn terms_on(tab: BrowserTab, title: Str) -> List<Text> {
 }
 
 test "a mend's card says that a thing would also do only if she has it by then" {
-  tab = open_tab("/?life=aaaaaaaaaaaa&then=ba----------")
+  tab = open_tab(rewoven_address(with_goats))
   expect terms_on(tab, "Join the salt caravan")[0]
     == "A place in the line: the mare (pathfinding would also do)"
   tab.click(css("#row-4"))
@@ -178,7 +180,7 @@ test "a row says how often it would happen anyway, and Escape closes it" {
 }
 
 test "the odds of a late row count each of the six early ones" {
-  tab = open_tab("/?life=aaaaaaaaaaaa")
+  tab = open_tab(home_address)
   tab.click(css("#row-7"))
   expect tab.texts(css(".odds"))
     == ["Of the 11 ways to unpick an earlier row, 4 leave this standing."]
@@ -240,7 +242,7 @@ test "mending the lowest hole brings back later rows by itself" {
 fn tally(tab: BrowserTab) -> List<Text> { tab.texts(css("#heading, .mending")) }
 
 test "the rows that mends bring back wouldn't have happened anyway" {
-  tab = open_tab("/?life=aaaaaaaaaaaa&then=ba----------")
+  tab = open_tab(rewoven_address(with_goats))
   heading = "1 of the 11 later rows would have happened anyway"
   expect tally(tab) == [heading]
   tab.click("Join the salt caravan")
@@ -292,7 +294,7 @@ test "the first carpet can be looked at, without losing the rewoven one" {
 }
 
 test "a row opens by a double click or the keyboard, and closes when it's pressed again" {
-  tab = open_tab("/?life=aaaaaaaaaaaa")
+  tab = open_tab(home_address)
   tab.double_click(css("#row-3"))
   expect tab.texts(css("#detail")) == ["At 19 · Marry the beekeeper"]
   tab.press_in(css("#row-4"), "enter")
@@ -311,7 +313,7 @@ test "a row where she had no other choice says so" {
 
 test "a mend that has no other way says so" {
   // After the goats, she can neither marry nor run away.
-  tab = open_tab("/?life=aaaaaaaaaaaa&then=ba-c-a-aaaaa")
+  tab = open_tab(rewoven_address("ba-c-a-aaaaa"))
   tab.click(css("#row-3"))
   expect tab.count(css(".option:enabled")) == 0
   expect tab.texts(css(".eyebrow")).last() == "Nothing else was open to her then"
@@ -322,7 +324,7 @@ test "the strip and the count of knots follow an unpicking" {
   tab = open_tab("/?life=cccccccccccc&then=accccccccccc")
   changed = tab.texts(css(".knots"))[0].replace(",", "").cut(' ').0.to_int() else 0
   expect 13 * 99 / 2 < changed < 13 * 99
-  tab.visit("/?life=aaaaaaaaaaaa&then=aaaaaca-aaaa")
+  tab.visit(rewoven_address(with_pilgrims))
   expect tab.texts(css(".strip .hole")) == ["41"]
   expect tab.texts(css(".strip .substituted")) == ["56", "66", "80"]
 }
@@ -339,7 +341,7 @@ test "she doesn't see ahead, and gives up what a later row needs though another 
 }
 
 test "a mend takes the first things that she has, even when a lower mend changes them" {
-  tab = open_tab("/?life=aaabbbaacbac&then=aca---a-cbbc")
+  tab = open_tab("{sample_address}&then=aca---a-cbbc")
   tab.click(css("#row-10"))
   expect tab.texts(css(".verse b")) == ["fine knotting", "The lute"]
   tab.click(css("#row-5"))

@@ -1,8 +1,10 @@
 import test_tabs { BrowserTab, css, open_blank_tab, open_tab }
+import ../support/lives { with_pilgrims }
+import ../support/tabs {
+  home_address, mended_address, open_calm, rewoven_address, sample_address, undid,
+}
 
 with test_tabs
-
-const mended = "/?life=aaaaaaaaaaaa&then=bababa-aaaaa"
 
 fn open_sampler(address: Str) -> BrowserTab {
   tab = open_tab(address)
@@ -27,7 +29,7 @@ fn ages_with(tab: BrowserTab, line: Int, fate: Fate) -> List<Text> {
 }
 
 test "the sampler has a line for each unpicking, with its fates under their ages" {
-  tab = open_sampler("/?life=aaabbbaacbac")
+  tab = open_sampler(sample_address)
   expect column_texts(tab, 1).join(" ") == "7 7 11 11 15 15 19 19 24 24 29 29"
   titles = column_texts(tab, 2)
   expect (titles[0], titles[11]) == ("Follow the goats", "Walk with the pilgrims")
@@ -55,11 +57,11 @@ test "a life that needs nothing hangs on nothing" {
 }
 
 test "mends don't change the sampler" {
-  tab = open_sampler(mended)
+  tab = open_sampler(mended_address)
   expect column_texts(tab, 14).size == 11 and column_texts(tab, 14)[0] == "1 of 11"
   expect ages_with(tab, 0, :hole).size == 10
   expect tab.texts(css(".hung-on, .every-life")) == ["Most hung on her choice at 7."]
-  expect tab.texts(css(".sampler")) == open_sampler("/?life=aaaaaaaaaaaa").texts(css(".sampler"))
+  expect tab.texts(css(".sampler")) == open_sampler(home_address).texts(css(".sampler"))
 }
 
 test "only a finished carpet has other lives, and Back to one that isn't shuts the sampler" {
@@ -76,23 +78,20 @@ test "only a finished carpet has other lives, and Back to one that isn't shuts t
 }
 
 test "a look at the sampler changes nothing, whether Escape or its button shuts it" {
-  tab = open_tab(mended)
+  tab = open_tab(mended_address)
   tab.click(css("#row-4"))
   before = tab.screen()
   tab.click("Other lives")
-  expect tab.count(css(".sampler")) == 1 and tab.address() == mended
+  expect tab.count(css(".sampler")) == 1 and tab.address() == mended_address
   if each(true, false) { tab.press("escape") } else { tab.click("Close the other lives") }
-  expect tab.screen() == before and tab.address() == mended
+  expect tab.screen() == before and tab.address() == mended_address
   expect tab.is_focused("Other lives")
 }
 
 test "the sampler fits a phone, with each age over its column" {
   set_time_limit(120s)
   width = each(390, 320)
-  tab = open_blank_tab()
-  tab.set_reduced_motion(true)
-  tab.resize(width, 800)
-  tab.visit("/?life=aaabbbaacbac")
+  tab = open_calm(sample_address, size: (width, 800))
   tab.click("Other lives")
   for part in ["html", "dialog", ".sampler", ".data-table"] {
     expect not tab.overflows_horizontally(css(part))
@@ -109,16 +108,12 @@ test "the sampler fits a phone, with each age over its column" {
 
 fn marked(tab: BrowserTab) -> List<Text> { tab.texts(css(".sampler [aria-current=true]")) }
 
-fn undid(count: Str) -> Text {
-  "That undid {count}. Your browser’s Back button brings the last carpet back."
-}
-
 test "pressing a line weaves that life, and it's marked from then on" {
-  tab = open_sampler("/?life=aaabbbaacbac")
+  tab = open_sampler(sample_address)
   expect marked(tab) == []
   tab.click("Ask for the cracked lute")
   expect tab.count(css(".sampler")) == 0 and tab.count(css(".toast")) == 0
-  expect tab.address() == "/?life=aaabbbaacbac&then=aca---a-cb-c"
+  expect tab.address() == "{sample_address}&then=aca---a-cb-c"
   expect tab.texts(css("#heading")) == ["5 of the 10 later rows would have happened anyway"]
   expect tab.is_focused(css("#sung"))
     and tab.texts(css("#sung")) == ["At 11 · Ask for the cracked lute"]
@@ -127,42 +122,42 @@ test "pressing a line weaves that life, and it's marked from then on" {
 }
 
 test "pressing the marked line only shuts the sampler" {
-  tab = open_tab(mended)
+  tab = open_tab(mended_address)
   tab.click(each(css("#row-4"), "See the first carpet"))
   before = tab.screen()
   tab.click("Other lives")
   expect marked(tab) == ["Follow the goats"]
   tab.click("Follow the goats")
-  expect tab.screen() == before and tab.address() == mended
+  expect tab.screen() == before and tab.address() == mended_address
 }
 
 test "another row's line puts the first choice back, and one Back restores the mends below it" {
-  tab = open_sampler(mended)
+  tab = open_sampler(mended_address)
   tab.click("Walk with the pilgrims")
-  expect tab.address() == "/?life=aaaaaaaaaaaa&then=aaaaaca-aaaa"
+  expect tab.address() == rewoven_address(with_pilgrims)
   expect tab.texts(css("#heading")) == ["5 of the 6 later rows would have happened anyway"]
   expect tab.texts(css("#row-0 .title")) == ["Sit at Nana’s loom"]
   expect tab.is_visible(undid("2 mends"))
   tab.back()
-  expect tab.address() == mended and tab.count(css(".note.mended")) == 2
+  expect tab.address() == mended_address and tab.count(css(".note.mended")) == 2
 }
 
 test "a mend is undone even by the line that has its own row and choice" {
-  tab = open_sampler("/?life=aaaaaaaaaaaa&then=baba--------")
+  tab = open_sampler(rewoven_address("baba--------"))
   tab.click("Join the salt caravan")
-  expect tab.address() == "/?life=aaaaaaaaaaaa&then=aaba--a---a-"
+  expect tab.address() == rewoven_address("aaba--a---a-")
   expect tab.is_visible(undid("1 mend"))
 }
 
 test "a double click on a line doesn't go on to press what's under the sampler" {
-  tab = open_sampler(mended)
+  tab = open_sampler(mended_address)
   tab.double_click("Walk with the pilgrims")
-  expect tab.address() == "/?life=aaaaaaaaaaaa&then=aaaaaca-aaaa"
+  expect tab.address() == rewoven_address(with_pilgrims)
   expect tab.count(css(".rows [aria-pressed=true]")) == 0
 }
 
 test "a screen reader hears a line's age, its count and its holes" {
-  tab = open_sampler("/?life=aaabbbaacbac")
+  tab = open_sampler(sample_address)
   for (title, words) in [
     ("Follow the goats", "At 7. 6 of 11 would happen anyway. Holes at 15, 19, 29, 35 and 66."),
     ("Join the salt caravan", "At 15. 9 of 9 would happen anyway. No holes."),
@@ -175,9 +170,7 @@ test "a screen reader hears a line's age, its count and its holes" {
 
 test "each line foretells the strip and the heading that a press anywhere on it gives" {
   set_time_limit(120s)
-  tab = open_blank_tab()
-  tab.set_reduced_motion(true)
-  tab.visit("/?life=bbbbbabbccaa&then=cb---cabccb-")
+  tab = open_calm("/?life=bbbbbabbccaa&then=cb---cabccb-")
   tab.click("Other lives")
   kinds = [Fate.held, :substituted, :hole]
   for line, share in column_texts(tab, 14) {

@@ -1,10 +1,11 @@
 import test_tabs { becomes_true, css, open_tab }
 import ../chart { chart }
-import ../support/lives { home_life, spelled }
+import ../support/lives { home_life, spelled, with_pilgrims }
+import ../support/tabs { home_address, mended_address, rewoven_address }
 
 with test_tabs
 
-const rewoven = "/?life=aaaaaaaaaaaa&then=aaaaaca-aaaa"
+const rewoven = rewoven_address(with_pilgrims)
 
 test "the song has each verse that holds, and names every substitute" {
   tab = open_tab(rewoven)
@@ -22,7 +23,7 @@ test "the song has each verse that holds, and names every substitute" {
 }
 
 test "the song is the first carpet's during a look at that" {
-  tab = open_tab("/?life=aaaaaaaaaaaa&then=bababa-aaaaa")
+  tab = open_tab(mended_address)
   tab.click("Song")
   expect tab.count(css(".song .verse")) == 11
   expect tab.count(css(".difference", text: "Here there is a hole, and she only hums.")) == 1
@@ -63,11 +64,11 @@ test "a link that's copied during a look at the first carpet opens the rewoven o
 }
 
 test "an address that unpicks nothing opens the first carpet, whose link has no `then`" {
-  tab = open_tab("/?life=aaaaaaaaaaaa&then=aaaaaaaaaaaa")
+  tab = open_tab(rewoven_address(home_life))
   expect tab.texts(css("#heading")) == ["The carpet is finished"]
   expect tab.count(css(".note")) == 0
   tab.click("Link")
-  expect (tab.copied() else "").ends_with("/?life=aaaaaaaaaaaa")
+  expect (tab.copied() else "").ends_with(home_address)
 }
 
 test "the picture is saved as a PNG" {
@@ -119,7 +120,7 @@ test "sound is off until it's asked for, and the page carries on while she hums"
 
 test "the picture of a restored carpet is the first one's, byte for byte" {
   set_time_limit(120s)
-  tab = open_tab("/?life=aaaaaaaaaaaa")
+  tab = open_tab(home_address)
   visits: List<List<Text>> = [
     [],
     [css("#row-0"), "Follow the goats", "Join the salt caravan"],
