@@ -1,6 +1,6 @@
 // Plays the page by its buttons, and reads back what it says of every row. What it should say is
 // worked out here from the two carpets' threads, without the code that finds substitutes.
-import test_tabs { BrowserTab, css, open_blank_tab }
+import test_tabs { BrowserTab, css }
 import ./bands { Band }
 import ./carpet { Carpet }
 import ./chart { chart, of_carpet }

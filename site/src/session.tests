@@ -1,5 +1,7 @@
+// The address and the history: reloads, links, Back and Forward.
 import random
-import test_tabs { BrowserTab, css, open_blank_tab, open_tab, wait }
+import test_tabs { BrowserTab, css, open_tab, wait }
+import ./support/canvases { outlines }
 import ./support/tabs {
   home_address, mended_address, open_calm, rewoven_address, sample_address, undid,
 }
@@ -156,6 +158,24 @@ test "whatever was done, the life that Back leaves for the welcome can be gone o
     expect tab.address() == address and tab.texts(css(".rows button:enabled")) == rows
     if draws.below(2) == 0 { tab.back() }
   }
+}
+
+test "going on with a finished carpet keeps its unpicking, its mends and their stitches" {
+  set_time_limit(120s)
+  tab = open_calm("/")
+  tab.click("Weave her life")
+  for chapter in chapters { tab.click(chapter.choices[0].title) }
+
+  for step in ["Other lives", "Follow the goats", "Join the salt caravan"] { tab.click(step) }
+
+  tab.back()
+  tab.click(offer)
+  expect tab.address() == rewoven_address("baba--------")
+  wait(100ms)
+  expect outlines(tab) == "- 15 -"
+  tab.back()
+  tab.click("Weave her life")
+  expect tab.address() == "/?life=" and tab.count(css(".rows .title")) == 0
 }
 
 test "Back to a link that can't be woven says so again, with an offer that a reload drops" {

@@ -1,4 +1,4 @@
-import test_tabs { BrowserTab, css, open_blank_tab, open_tab }
+import test_tabs { BrowserTab, css, open_tab }
 import ./support/lives { home_life, spelled, with_school }
 import ./support/tabs { open_calm, rewoven_address }
 import ./tunes { phrase }

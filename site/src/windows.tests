@@ -1,7 +1,8 @@
 // The page in windows of every size and shape, from 320 by 256 up.
 import random
 import test_tabs { BoundingBox, BrowserTab, css, open_blank_tab }
-import ./support/tabs { mended_address, open_calm }
+import ./support/lives { with_goats }
+import ./support/tabs { mended_address, open_calm, phone, rewoven_address }
 
 with test_tabs
 
@@ -11,6 +12,10 @@ fn is_within(inner: BoundingBox, outer: BoundingBox) -> Bool {
     and inner.x + inner.width <= outer.x + outer.width + 1.0
     and outer.y - 1.0 <= inner.y
     and inner.y + inner.height <= outer.y + outer.height + 1.0
+}
+
+fn is_in_panel(tab: BrowserTab, part: Str) -> Bool {
+  is_within(tab.bounding_box(css(part)), tab.bounding_box(css("#panel")))
 }
 
 fn expect_page_fits(tab: BrowserTab, width: Int, height: Int) {
@@ -26,11 +31,12 @@ fn expect_page_fits(tab: BrowserTab, width: Int, height: Int) {
   }
 }
 
-fn expect_lines_scroll_into_sight(tab: BrowserTab, panel: BoundingBox) {
+fn expect_lines_scroll_into_sight(tab: BrowserTab) {
+  panel = tab.bounding_box(css("#panel"))
   for number in 1..=3 {
-    line = css(".detail .verse p:nth-child({number})")
-    tab.scroll_by(css("#panel"), 0.0, tab.bounding_box(line).y - panel.y)
-    expect is_within(tab.bounding_box(line), panel)
+    line = ".detail .verse p:nth-child({number})"
+    tab.scroll_by(css("#panel"), 0.0, tab.bounding_box(css(line)).y - panel.y)
+    expect is_in_panel(tab, line)
   }
 }
 
@@ -45,12 +51,11 @@ test "in a small, wide window, a row can be pressed and read, and the foot reach
   expect_page_fits(tab, width, height)
 
   // The lowest panel has to scroll to show the whole verse.
-  panel = tab.bounding_box(css("#panel"))
-  expect is_within(tab.bounding_box(css(".detail .verse p:first-child")), panel)
+  expect is_in_panel(tab, ".detail .verse p:first-child")
   if height == 256 {
-    expect_lines_scroll_into_sight(tab, panel)
+    expect_lines_scroll_into_sight(tab)
   } else {
-    expect is_within(tab.bounding_box(css(".detail .verse")), panel)
+    expect is_in_panel(tab, ".detail .verse")
   }
 
   // Pointing at a button fails if anything covers it.
@@ -84,10 +89,8 @@ test "in any window, the row in hand is in sight, and each woven row can be seen
   // Squaring makes small windows the likeliest.
   var draws = random.new(seed)
   (width, height) = (320 + draws.below(41).pow(2), 256 + draws.below(31).pow(2))
-  tab = open_calm(
-    if is_finished { mended_address } else { "/?life=aaaaaaa" },
-    size: (width, height),
-  )
+  address = if is_finished { mended_address } else { "/?life=aaaaaaa" }
+  tab = open_calm(address, size: (width, height))
   stage = tab.bounding_box(css(".stage"))
   expect is_within(tab.bounding_box(css("#row-6")), stage)
   for row in 0..if is_finished { 12 } else { 7 } {
@@ -102,4 +105,90 @@ test "in any window, the row in hand is in sight, and each woven row can be seen
 test "a low stage with a large carpet still shows the whole row in hand" {
   tab = open_calm(mended_address, size: (560, 256))
   expect is_within(tab.bounding_box(css("#row-6")), tab.bounding_box(css(".stage")))
+}
+
+test "the page fits a phone either way up, and keeps the row in hand in sight" {
+  (width, height) = each((360, 740), (844, 390))
+  tab = open_blank_tab()
+  tab.resize(width, height)
+  tab.visit(rewoven_address(with_goats))
+  for part in ["html", ".stage", ".panel", ".tools"] {
+    expect not tab.overflows_horizontally(css(part))
+  }
+
+  (stage, row) = (tab.bounding_box(css(".stage")), tab.bounding_box(css("#row-2")))
+  expect stage.y <= row.y and row.y + row.height <= stage.y + stage.height
+}
+
+test "on any screen, each press brings its verse into sight, with the heading that has the focus" {
+  set_time_limit(120s)
+  (width, height) = each((844, 340), (667, 320), (360, 560), (1280, 600))
+  tab = open_calm("/?life=aaaaaaaaaa", size: (width, height))
+  for control in [
+    "Go to the surgeon",
+    css("#row-3"),
+    "Hand it down",
+    css("#row-0"),
+    "Follow the goats",
+    css("#row-1"),  // This holds.
+    css("#row-3"),  // This is a hole.
+    "Say no, and plant trees",
+    css("#row-3"),
+    "Close this row",
+  ] {
+    tab.click(control)
+    expect is_in_panel(tab, "#panel > :nth-child(1 of :has(.verse)) .verse")
+    if control != "Close this row" { expect is_in_panel(tab, ":focus") }
+  }
+}
+
+fn expect_way_to_mends(tab: BrowserTab, age: Int) {
+  expect tab.texts(css(".to-mends")) == ["Mend the hole at {age}"]
+  expect is_in_panel(tab, ".to-mends")
+  for part in [".sung .verse", "#heading"] {
+    expect is_in_panel(tab, part)
+    expect not tab.bounding_box(css(part)).overlaps(tab.bounding_box(css(".to-mends")))
+  }
+}
+
+test "on a phone, a button beneath the verse and the heading leads to the next hole's cards" {
+  tab = open_calm(rewoven_address("baba--------"), size: phone)
+  tab.click("Go after the lost sheep")
+  expect_way_to_mends(tab, 35)
+  expect not is_in_panel(tab, "[aria-label='Trade at the sea myself']")
+  tab.click("Mend the hole at 35")
+  expect is_in_panel(tab, "[aria-label='Trade at the sea myself']") and is_in_panel(tab, "#cards")
+  expect tab.is_focused(css("#alternatives"))
+  expect tab.address() == mended_address
+  tab.click("Trade at the sea myself")
+  expect tab.count(css(".to-mends")) == 0
+}
+
+test "the way to the mends is in sight however the lowest hole comes up, and only then" {
+  set_time_limit(120s)
+  tab = open_calm(mended_address, size: phone)
+  expect_way_to_mends(tab, 35)
+  for (away, back) in [
+    (css("#row-6"), "Close this row"),
+    ("See the first carpet", "See the first carpet"),
+  ] {
+    tab.click(away)
+    expect tab.count(css(".to-mends")) == 0
+    tab.click(back)
+    expect_way_to_mends(tab, 35)
+  }
+
+  tab.click("Mend the hole at 35")
+  tab.click("Other lives")
+  tab.click("Walk with the pilgrims")
+  expect_way_to_mends(tab, 41)
+  tab.click("Mend the hole at 41")
+  tab.back()
+  expect_way_to_mends(tab, 35)
+
+  // This leaves a verse of four lines, and both sentences on mending.
+  tab.visit("/?life=abacccacabca&then=acacccac-bc-")
+  tab.click("Buy him back")
+  expect tab.count(css(".sung .verse p")) == 4 and tab.count(css(".mending")) == 2
+  expect_way_to_mends(tab, 56)
 }

@@ -6,6 +6,9 @@ pub const home_address = "/?life={home_life}"
 pub const sample_address = "/?life={sample_life}"
 pub const mended_address = rewoven_address(with_two_mends)
 
+// A window's width and height, in pixels.
+pub const phone = (390, 800)
+
 // The address of the home life, once it's been rewoven to these letters.
 pub fn rewoven_address(letters: Str) -> Text { "{home_address}&then={letters}" }
 

@@ -1,4 +1,4 @@
-import test_tabs { BrowserTab, css, open_blank_tab, open_tab }
+import test_tabs { BrowserTab, css, open_tab }
 import ../support/lives { with_pilgrims }
 import ../support/tabs {
   home_address, mended_address, open_calm, rewoven_address, sample_address, undid,
