@@ -94,13 +94,9 @@ const keys = (legend, fates) => fates.map((fate) => [fate, `${legend} .${fate}`]
 await withTab([], async (tab) => {
   for (const [theme, ground] of [["dark", [0, 0, 0]], ["light", [255, 255, 255]]]) {
     tab.ground = ground;
-    await tab.setMedia({
-      "forced-colors": "active",
-      "prefers-color-scheme": theme,
-      "prefers-reduced-motion": "reduce",
-    });
+    await tab.setMedia({ "forced-colors": "active", "prefers-color-scheme": theme });
     await tab.resize(390, 800);
-    await tab.visit(mended);
+    await tab.open(mended);
 
     // The rows at 11, 15, 19 and 35.
     const rows = [["held", 1], ["mended", 2], ["substituted", 3], ["hole", 6]];
@@ -125,8 +121,7 @@ await withTab([], async (tab) => {
     for (const size of [[320, 256], [568, 320], [1280, 720]]) {
       await tab.resize(...size);
       for (const words of ["24", "Trade at the sea myself", "Other lives"]) {
-        await tab.visit(mended);
-        await tab.press(words);
+        await tab.open(mended, words);
         const marks = await tab.run(findMarks);
         assert(marks.length >= 15, `there are only ${marks.length} marks after "${words}"`);
         await expectFatesShown(tab, marks);
@@ -134,8 +129,7 @@ await withTab([], async (tab) => {
     }
 
     // A pressed control keeps the page's own colors, as the marked line does.
-    await tab.visit(mended);
-    await tab.press("24");
+    await tab.open(mended, "24");
     for (const part of [".age", ".title", ".note"]) await expectLegible(tab, `#row-4 ${part}`);
 
     await tab.press("See the first carpet");

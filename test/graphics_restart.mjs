@@ -2,11 +2,11 @@
 // The mended carpet comes back after the browser's graphics restart, whenever that comes.
 import assert from "node:assert/strict";
 import { setTimeout as sleep } from "node:timers/promises";
-import { mended, withTab } from "./support/chromium.mjs";
-import { comesBack, onGpu, open, restartGraphics, stillPicture } from "./support/graphics.mjs";
+import { mended } from "./support/chromium.mjs";
+import { comesBack, restartGraphics, stillPicture, withGpuTab } from "./support/graphics.mjs";
 
-await withTab(onGpu, async (tab) => {
-  await open(tab, mended, "24");
+await withGpuTab(async (tab) => {
+  await tab.open(mended, "24");
   const picture = await stillPicture(tab);
   assert.match(picture.words, /4,579 of its 23,166 knots.*At 24 · Go after the lost sheep/is);
   for (const restart of ["first", "second"]) {
@@ -15,8 +15,7 @@ await withTab(onGpu, async (tab) => {
   }
 });
 
-await withTab(onGpu, async (tab) => {
-  await tab.resize(1280, 720);
+await withGpuTab(async (tab) => {
   await tab.visit(mended);
   const picture = await stillPicture(tab);
   await tab.visit(mended);
@@ -26,10 +25,10 @@ await withTab(onGpu, async (tab) => {
 });
 
 // A press that comes while the graphics are away paints on canvases that show nothing.
-await withTab(onGpu, async (tab) => {
-  await open(tab, mended, "24");
+await withGpuTab(async (tab) => {
+  await tab.open(mended, "24");
   const picture = await stillPicture(tab);
-  await open(tab, mended);
+  await tab.open(mended);
   await tab.run(() => {
     document.querySelector("#frame").oncontextlost = () => document.querySelector("#row-4").click();
   });

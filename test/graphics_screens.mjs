@@ -1,7 +1,7 @@
 #!/usr/bin/env node
 // Whatever a screen draws has to be the same after the browser's graphics restart.
-import { mended, withTab } from "./support/chromium.mjs";
-import { comesBack, onGpu, open, restartGraphics, stillPicture } from "./support/graphics.mjs";
+import { mended } from "./support/chromium.mjs";
+import { comesBack, restartGraphics, stillPicture, withGpuTab } from "./support/graphics.mjs";
 
 // Each is an address, and the buttons to press there.
 const screens = [
@@ -14,8 +14,8 @@ const screens = [
 ];
 
 for (const screen of screens) {
-  await withTab(onGpu, async (tab) => {
-    await open(tab, ...screen);
+  await withGpuTab(async (tab) => {
+    await tab.open(...screen);
     const picture = await stillPicture(tab);
     await restartGraphics(tab);
     await comesBack(tab, picture, `"${screen}"`);

@@ -6,23 +6,21 @@ import { setTimeout as sleep } from "node:timers/promises";
 import { until, withTab } from "./support/chromium.mjs";
 
 await withTab([], async (tab) => {
-  const rows = () => tab.run(() => document.querySelector(".rows").textContent);
   async function backToWelcome() {
     await tab.run(() => history.back());
     await sleep(100);
     await until(() => tab.run(() => !!document.querySelector(".welcome")), "Back left the page");
   }
 
-  await tab.setMedia({ "prefers-reduced-motion": "reduce" });
-  await tab.visit("");
+  await tab.open("");
   for (let life = 0; life < 10; life++) {
     await tab.press("Weave her life");
     await tab.press("Let her choose the rest");
     assert.match(await tab.run(() => location.search), /^\?life=[abc]{12}$/, "the address is late");
-    const woven = await rows();
+    const woven = await tab.rows();
     await backToWelcome();
     await tab.press("Go on with her life");
-    assert.equal(await rows(), woven);
+    assert.equal(await tab.rows(), woven);
     await backToWelcome();
   }
 });

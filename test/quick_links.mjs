@@ -5,20 +5,19 @@ import assert from "node:assert/strict";
 import { setTimeout as sleep } from "node:timers/promises";
 import { until, withTab } from "./support/chromium.mjs";
 
-const rowsOn = (tab) => tab.run(() => document.querySelector(".rows").textContent);
-
-async function open(tab, query) {
-  const permissions = ["clipboardReadWrite", "clipboardSanitizedWrite"];
-  await tab.sendToBrowser("Browser.grantPermissions", { permissions });
-  await tab.send("Emulation.setFocusEmulationEnabled", { enabled: true });
-  await tab.setMedia({ "prefers-reduced-motion": "reduce" });
-  await tab.resize(600, 400);
-  await tab.visit(query);
+function withClipboardTab(use) {
+  return withTab([], async (tab) => {
+    const permissions = ["clipboardReadWrite", "clipboardSanitizedWrite"];
+    await tab.sendToBrowser("Browser.grantPermissions", { permissions });
+    await tab.send("Emulation.setFocusEmulationEnabled", { enabled: true });
+    await tab.resize(600, 400);
+    await use(tab);
+  });
 }
 
 // Presses "Link", and returns what was copied and what was on the loom.
 async function copyLink(tab) {
-  const rows = await rowsOn(tab);
+  const rows = await tab.rows();
   await tab.run(() => navigator.clipboard.writeText(""));
   await tab.press("Link");
   const copied = () => tab.run(() => navigator.clipboard.readText());
@@ -30,13 +29,13 @@ async function expectLinksOpen(tab, copies) {
   for (const [link, same] of Map.groupBy(copies, (copy) => copy.link)) {
     assert(link.startsWith(`${tab.site}?life=`), `${link} isn't a carpet on this site`);
     await tab.visit(link.slice(tab.site.length));
-    const opened = await rowsOn(tab);
+    const opened = await tab.rows();
     for (const { rows } of same) assert.equal(opened, rows, `${link} opens another carpet`);
   }
 }
 
-await withTab([], async (tab) => {
-  await open(tab, "?life=");
+await withClipboardTab(async (tab) => {
+  await tab.open("?life=");
   const copies = [];
   for (let life = 0; life < 10; life++) {
     await tab.press("Let her choose the rest");
@@ -52,8 +51,8 @@ await withTab([], async (tab) => {
 });
 
 // Any press may come just before "Link", so this makes 150 at random, and copies after each.
-await withTab([], async (tab) => {
-  await open(tab, "?life=");
+await withClipboardTab(async (tab) => {
+  await tab.open("?life=");
   const copies = [];
   for (let step = 0, draw = 1; step < 150; step++) {
     draw = (draw * 48271) % 2147483647;
@@ -74,8 +73,8 @@ await withTab([], async (tab) => {
 });
 
 // The browser may still be busy with one link when the next is asked for.
-await withTab([], async (tab) => {
-  await open(tab, "?life=a");
+await withClipboardTab(async (tab) => {
+  await tab.open("?life=a");
   await tab.run(() => {
     const write = navigator.clipboard.writeText.bind(navigator.clipboard);
     navigator.clipboard.writeText = async (text) => {

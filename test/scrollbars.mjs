@@ -46,10 +46,9 @@ async function tryEachSize(tab, screen) {
 await withTab([], async (tab) => {
   // Forced colors give each button a border.
   for (const forced of ["none", "active"]) {
-    await tab.setMedia({ "prefers-reduced-motion": "reduce", "forced-colors": forced });
+    await tab.setMedia({ "forced-colors": forced });
     for (const [query, ...presses] of screens) {
-      await tab.visit(query);
-      for (const words of presses) await tab.press(words);
+      await tab.open(query, ...presses);
       await tryEachSize(tab, `"${query}" ${presses} (forced colors: ${forced})`);
     }
   }

@@ -83,6 +83,7 @@ class Tab {
     this.sendToBrowser = send;
     this.send = (method, params) => send(method, params, sessionId);
     this.site = site;
+    this.media = {};
   }
 
   // Runs a function in the page, and returns its answer.
@@ -101,9 +102,10 @@ class Tab {
     return this.send("Emulation.setDeviceMetricsOverride", metrics);
   }
 
-  // Takes media features, such as { "forced-colors": "active" }.
+  // Takes media features, such as { "forced-colors": "active" }, and leaves the others as they are.
   setMedia(media) {
-    const features = Object.entries(media).map(([name, value]) => ({ name, value }));
+    Object.assign(this.media, media);
+    const features = Object.entries(this.media).map(([name, value]) => ({ name, value }));
     return this.send("Emulation.setEmulatedMedia", { features });
   }
 
@@ -111,6 +113,18 @@ class Tab {
     await this.send("Page.navigate", { url: this.site + query });
     await until(() => this.run(() => !!document.querySelector("main")), `${query} didn't open`);
     await this.nextFrame();
+  }
+
+  // Visits an address with motion reduced, and presses these buttons there.
+  async open(query, ...presses) {
+    await this.setMedia({ "prefers-reduced-motion": "reduce" });
+    await this.visit(query);
+    for (const words of presses) await this.press(words);
+  }
+
+  // The ages, names and notes beside the carpet.
+  rows() {
+    return this.run(() => document.querySelector(".rows").textContent);
   }
 
   nextFrame() {

@@ -1,16 +1,23 @@
 // Crashes Chromium's graphics process, as a driver's reset would, which wipes every canvas.
 import { setTimeout as sleep } from "node:timers/promises";
 import { isDeepStrictEqual } from "node:util";
-import { until } from "./chromium.mjs";
+import { until, withTab } from "./chromium.mjs";
 
 // These put the canvases on a GPU, which is drawn in software.
-export const onGpu = [
+const onGpu = [
   "--enable-gpu",
   "--use-angle=swiftshader",
   "--enable-unsafe-swiftshader",
   "--ignore-gpu-blocklist",
   "--enable-gpu-rasterization",
 ];
+
+export function withGpuTab(use) {
+  return withTab(onGpu, async (tab) => {
+    await tab.resize(1280, 720);
+    await use(tab);
+  });
+}
 
 // Returns once the browser has given the loom's canvases back.
 export async function restartGraphics(tab) {
@@ -54,11 +61,4 @@ async function isAsItWas(tab, before) {
 
 export function comesBack(tab, picture, what) {
   return until(() => isAsItWas(tab, picture), `${what} didn't come back as it was`);
-}
-
-export async function open(tab, query, ...presses) {
-  await tab.resize(1280, 720);
-  await tab.setMedia({ "prefers-reduced-motion": "reduce" });
-  await tab.visit(query);
-  for (const words of presses) await tab.press(words);
 }
