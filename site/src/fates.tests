@@ -26,12 +26,6 @@ test "the rows before the unpicked one are untouched" {
     == "untouched ".repeat(5) + "unpicked held hole held substituted substituted substituted"
 }
 
-test "her belongings leave out what she spent" {
-  bands = spelled(home_life, home_life).bands
-  expect belongings(bands[..3]) == [:nana, :anush, :knotting, :dyeing, :mare]
-  expect belongings(bands[..4]) == [:nana, :anush, :aram, :knotting, :dyeing]
-}
-
 test "the odds count every other choice that she could have made before a row" {
   all = odds(spelled(home_life, home_life).first)
   expect all[0] == Odds { kept: 0, out_of: 0 }

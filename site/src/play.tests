@@ -2,11 +2,11 @@
 // worked out here from the two carpets' threads, without the code that finds substitutes.
 import test_tabs { BrowserTab, css }
 import ./bands { Band }
+import ./belongings { belongings }
 import ./carpet { Carpet }
 import ./chart { chart, of_carpet }
 import ./choices { Choice }
 import ./codes { spell }
-import ./fates { belongings }
 import ./story { chapters }
 import ./support/lives { home_life, sample_life, spelled }
 import ./support/tabs { open_calm }

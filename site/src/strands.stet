@@ -36,3 +36,8 @@ fn spot_of_gift(bands: [Band], row: Int, thing: Thing) -> Spot {
 }
 
 pub fn Strand.touches(self, row: Int) -> Bool { @need.row == row or @source?.row == row }
+
+// How many threads of later rows lead back to this one.
+pub fn threads_from(bands: [Band], row: Size) -> Int {
+  bands.sum(band => band.threads.count(thread => thread?.from == row))
+}

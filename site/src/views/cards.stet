@@ -1,8 +1,8 @@
 // The choices that a row offers, with what each would need and bring.
 import ../bands { Band, Thread, weave }
+import ../belongings { gains, would_also_do }
 import ../carpet { Carpet }
 import ../choices { Choice, Need }
-import ../fates { gains, would_also_do }
 import ../forecast { forecast }
 import ../story { chapters }
 import ../telling

@@ -2,9 +2,10 @@
 import icons { Icon }
 import ../carpet { Carpet, early_rows }
 import ../chart
-import ../fates { Fate, count_anyway, fates, mending, threads_from }
+import ../fates { Fate, count_anyway, fates, mending }
 import ../session
 import ../story { chapters }
+import ../strands { threads_from }
 import ../telling { counted, effects }
 import ./cards { is_first_click }
 import ./detail { Detail }

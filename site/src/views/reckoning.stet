@@ -1,6 +1,7 @@
 // What a rewoven life comes to, once it has no holes.
+import ../belongings { belongings }
 import ../carpet { Carpet }
-import ../fates { belongings, fate, substitutes }
+import ../fates { fate, substitutes }
 import ../story { chapters }
 import ../telling
 import ../things { Thing }

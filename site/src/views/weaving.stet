@@ -1,6 +1,6 @@
 // The panel while her life is first woven: the verse just sung, and the next decision.
 import icons { Icon }
-import ../fates { belongings }
+import ../belongings { belongings }
 import ../life { Life }
 import ../session
 import ../story { chapters, row_count }
