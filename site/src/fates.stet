@@ -100,27 +100,6 @@ pub fn mends(carpet: Carpet) -> List<Size> {
   rows
 }
 
-// The rows whose mends a change took away. One that's only mended another way isn't among them.
-pub fn undone_mends(before: Carpet, after: Carpet) -> List<Size> {
-  require before.first == after.first
-  claim every row: Size {
-    result.has(row) == (is_mend(before, row) and not is_mend(after, row))
-  }
-
-  claim is_rising(result)
-
-  var rows = List<Size>()
-  for row in 0..before.bands.size {
-    if fate(before, row) == :mended and fate(after, row) != :mended { rows.push(row) }
-  }
-
-  rows
-}
-
-spec fn is_mend(carpet: Carpet, row: Int) -> Bool {
-  is_unpicked_before(carpet, row) and carpet.bands[row].choice != carpet.first.bands[row].choice
-}
-
 // How many later rows would have happened anyway.
 pub fn count_anyway(carpet: Carpet) -> Int {
   // They're the rows that the odds would count for this unpicking, whatever has been mended since.
@@ -143,53 +122,6 @@ pub fn count_anyway(carpet: Carpet) -> Int {
 // `alone` has the same first life and the same unpicking as the carpet, with nothing mended.
 spec fn is_before_mending(alone: Carpet, carpet: Carpet) -> Bool {
   alone.first == carpet.first and unpicking(alone) == unpicking(carpet) and is_unmended(alone)
-}
-
-pub proof fn no_mend_changes_what_happens_anyway(carpet: Carpet, row: Size, choice: Choice) {
-  claim count_anyway(after_mend(carpet, row, choice)) == count_anyway(carpet)
-}
-
-pub fn after_mend(take carpet: Carpet, row: Size, choice: Choice) -> Carpet {
-  _ = carpet.mend(row, choice)
-  carpet
-}
-
-// The rows whose first events the mends have brought back, and those whose first events they cost.
-pub data Mending { brought_back: List<Size>, cost: List<Size> }
-
-pub fn mending(carpet: Carpet) -> Mending {
-  spec alone = carpet.unmended()
-  spec rows = range_list(0, carpet.bands.size)
-  claim every row: Size {
-    result.brought_back.has(row)
-      == (first_event_holds(carpet, row) and not alone.bands[row].holds())
-  }
-
-  claim every row: Size {
-    result.cost.has(row) == (first_event_holds(alone, row) and fate(carpet, row) is :hole | :mended)
-  }
-
-  claim is_rising(result.brought_back) and is_rising(result.cost)
-
-  // With the rows that would have happened anyway, they account for all that holds now.
-  claim count_anyway(carpet) + result.brought_back.size - result.cost.size
-    == rows.count(row => first_event_holds(carpet, row))
-
-  (before, now) = (fates(carpet.unmended()), fates(carpet))
-  var brought_back = List<Size>(), cost = List<Size>()
-  for row in 0..now.size {
-    if now[row].is_kept and not before[row].is_kept { brought_back.push(row) }
-    if before[row].is_kept and not now[row].is_kept { cost.push(row) }
-  }
-
-  Mending { brought_back, cost }
-}
-
-// The row comes after the unpicked one, and is neither a hole nor a mend.
-pub spec fn first_event_holds(carpet: Carpet, row: Int) -> Bool {
-  is_unpicked_before(carpet, row)
-    and carpet.bands[row].holds()
-    and carpet.bands[row].choice == carpet.first.bands[row].choice
 }
 
 pub spec fn is_rising(rows: [Size]) -> Bool {

@@ -3,8 +3,8 @@
 import ./carpet { Carpet }
 import ./choices { Choice, Way }
 import ./codes
-import ./fates { Fate, Mending, Odds, count_anyway, mending, odds }
-import ./forecast { Forecast, forecast }
+import ./fates { Fate, Odds, count_anyway, odds }
+import ./mending { Effects, forecast, mending }
 import ./sampler { Line, in_every_life, lines, most_hung_on }
 import ./story { chapters, row_count }
 import ./support/lives { Pick, Row, lived }
@@ -132,7 +132,7 @@ fn expect_model_tallies(carpet: Carpet, unpicked: Size) {
   alone[unpicked] = now[unpicked]
   usual = ways_through(first, List.filled(12, none))
   (before, after) = (ways_through(alone, usual), ways_through(now, usual))
-  var anyway = 0, expected = Mending { brought_back: [], cost: [] }
+  var anyway = 0, expected = Effects { brought_back: [], cost: [], undone: [] }
   for row in unpicked + 1..12 {
     (held, holds) = (before[row] is not none, after[row] is not none and now[row] == first[row])
     if held { anyway += 1 }
@@ -162,7 +162,7 @@ test "after each mend of any unpicking, the heading's figures are the model's" (
 
 // Lives the carpet's choices again with a mend among them. Above it, each row has its first event
 // if that holds, or else its mend if that does.
-fn model_forecast(carpet: Carpet, row: Size, choice: Choice) -> Forecast? {
+fn model_forecast(carpet: Carpet, row: Size, choice: Choice) -> Effects? {
   first = carpet.first.bands.map(band => band.choice)
   now = carpet.bands.map(band => band.choice)
   usual = ways_through(first, List.filled(12, none))
@@ -172,7 +172,7 @@ fn model_forecast(carpet: Carpet, row: Size, choice: Choice) -> Forecast? {
   then[row] = choice
   if ways_through(then, usual)[row] is none { return none }
   before = ways_through(now, usual)
-  var expected = Forecast { brought_back: [], cost: [], undone: [] }
+  var expected = Effects { brought_back: [], cost: [], undone: [] }
   for later in row + 1..12 {
     is_mend = now[later] != first[later]
     held = not is_mend and before[later] is not none

@@ -6,8 +6,8 @@ import ./carpet { Carpet }
 import ./chart { Knots }
 import ./choices { Choice }
 import ./codes
-import ./fates { undone_mends }
 import ./life { Life }
+import ./mending { effects }
 import ./stages { Stage }
 import ./story { chapters, row_count }
 
@@ -146,7 +146,7 @@ fn rework(row: Size, change: fn(edit Carpet) -> Bool) {
   :finished(carpet) = @stage else return
   var changed = copy carpet
   if not change(edit changed) { return }
-  undone = undone_mends(carpet, changed).size
+  undone = effects(carpet, changed).undone.size
   if undone == 0 {
     go_on(:finished(changed))
   } else {

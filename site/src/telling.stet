@@ -2,9 +2,9 @@
 import ./bands { Band, can_meet, source }
 import ./carpet { Carpet }
 import ./choices { Need }
-import ./fates { Fate, Mending, Odds, Substitute, fate, fates, stands_in, substitutes }
-import ./forecast { Forecast }
+import ./fates { Fate, Odds, Substitute, fate, fates, stands_in, substitutes }
 import ./life { Life }
+import ./mending { Effects }
 import ./sampler { Line }
 import ./story { chapters }
 import ./things { Thing }
@@ -73,8 +73,8 @@ pub fn counted(kind: Fate, count: Int) -> Text {
 }
 
 // What the mends have done, in a sentence for the rows brought back and one for those lost.
-pub fn effects(mending: Mending) -> List<Text> {
-  (back, cost) = (mending.brought_back, mending.cost)
+pub fn effects(done: Effects) -> List<Text> {
+  (back, cost) = (done.brought_back, done.cost)
   var sentences = List<Text>()
   if not back.is_empty() {
     sentences.push("Mending brought back {back.size} more, at {ages(back)}.")
@@ -88,7 +88,7 @@ pub fn effects(mending: Mending) -> List<Text> {
 }
 
 // What a mend would do to the rows above it.
-pub fn prospects(forecast: Forecast) -> List<Text> {
+pub fn prospects(forecast: Effects) -> List<Text> {
   (back, cost, undone) = (forecast.brought_back, forecast.cost, forecast.undone)
   var sentences = List<Text>()
   if not back.is_empty() { sentences.push("Would bring back {ages(back)}.") }

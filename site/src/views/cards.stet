@@ -3,7 +3,7 @@ import ../bands { Band, Thread, weave }
 import ../belongings { gains, would_also_do }
 import ../carpet { Carpet }
 import ../choices { Choice, Need }
-import ../forecast { forecast }
+import ../mending { forecast }
 import ../story { chapters }
 import ../telling
 import ../things { Thing }

@@ -2,7 +2,8 @@
 import icons { Icon }
 import ../carpet { Carpet, early_rows }
 import ../chart
-import ../fates { Fate, count_anyway, fates, mending }
+import ../fates { Fate, count_anyway, fates }
+import ../mending { mending }
 import ../session
 import ../story { chapters }
 import ../strands { threads_from }

@@ -1,25 +1,25 @@
 import ./story { chapters }
 import ./support/lives { home_life, spelled, with_goats, with_two_mends }
 
-fn foreseen(first: Str, now: Str, row: Size, option: Size) -> Forecast? {
+fn foreseen(first: Str, now: Str, row: Size, option: Size) -> Effects? {
   forecast(spelled(first, now), row, chapters[row].choices[option])
 }
 
 test "two mends of one hole can bring back very different rows" {
   expect foreseen(home_life, with_goats, 2, 1)
-    == Forecast { brought_back: [3], cost: [], undone: [] }
+    == Effects { brought_back: [3], cost: [], undone: [] }
   expect foreseen(home_life, with_goats, 2, 2)
-    == Forecast { brought_back: [4, 5, 7, 8, 9, 10, 11], cost: [], undone: [] }
+    == Effects { brought_back: [4, 5, 7, 8, 9, 10, 11], cost: [], undone: [] }
 }
 
 test "a mend is measured against the carpet as it stands, and isn't undone by being changed" {
   expect foreseen(home_life, with_two_mends, 2, 2)
-    == Forecast { brought_back: [4], cost: [3], undone: [4] }
+    == Effects { brought_back: [4], cost: [3], undone: [4] }
 }
 
 test "a higher mend can go to its first event or to a hole, or stand" {
   expect foreseen("bbbbbabbccaa", "cb---cabccb-", 3, 2)
-    == Forecast { brought_back: [5], cost: [], undone: [5, 6] }
+    == Effects { brought_back: [5], cost: [], undone: [5, 6] }
 }
 
 test "nothing is foretold of a mend that can't be made" {
