@@ -1,8 +1,10 @@
 // What mending does to the rows above it: what the mends have done, and what one more would do.
+import ./anyway { count_anyway }
 import ./bands { can_weave }
 import ./carpet { Carpet }
 import ./choices { Choice }
-import ./fates { count_anyway, fate, fates, is_rising, is_unpicked_before }
+import ./fates { fate, fates }
+import ./specs { is_rising, is_unpicked_before }
 
 // The rows whose first events a change brought back, those whose first events it cost, and those
 // whose mends it took away. A mend that gives way to its first event is both undone and brought

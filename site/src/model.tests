@@ -1,11 +1,12 @@
 // Plays the real story at random, and compares the carpet with a plain model that keeps a set of
 // what she has, and shares no code with the rules.
+import ./anyway { count_anyway }
 import ./carpet { Carpet }
 import ./choices { Choice, Way }
 import ./codes
-import ./fates { Fate, Odds, count_anyway, odds }
+import ./fates { Fate }
 import ./mending { Effects, forecast, mending }
-import ./sampler { Line, in_every_life, lines, most_hung_on }
+import ./sampler { Line, Odds, in_every_life, lines, most_hung_on, odds }
 import ./story { chapters, row_count }
 import ./support/lives { Pick, Row, lived }
 import ./things { Thing }

@@ -2,10 +2,10 @@
 import ./bands { Band, can_meet, source }
 import ./carpet { Carpet }
 import ./choices { Need }
-import ./fates { Fate, Odds, Substitute, fate, fates, stands_in, substitutes }
+import ./fates { Fate, Substitute, fate, fates, stands_in, substitutes }
 import ./life { Life }
 import ./mending { Effects }
-import ./sampler { Line }
+import ./sampler { Line, Odds }
 import ./story { chapters }
 import ./things { Thing }
 import ./verses { listed }

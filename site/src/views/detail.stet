@@ -3,7 +3,8 @@ import icons { Icon }
 import ../bands { Band, can_weave }
 import ../carpet { Carpet, early_rows }
 import ../codes { option_number }
-import ../fates { fate, odds, substitutes }
+import ../fates { fate, substitutes }
+import ../sampler { odds }
 import ../session
 import ../story { chapters }
 import ../telling

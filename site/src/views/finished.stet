@@ -1,8 +1,9 @@
 // The panel once the carpet is finished, whether or not a row has been unpicked.
 import icons { Icon }
+import ../anyway { count_anyway }
 import ../carpet { Carpet, early_rows }
 import ../chart
-import ../fates { Fate, count_anyway, fates }
+import ../fates { Fate, fates }
 import ../mending { mending }
 import ../session
 import ../story { chapters }
