@@ -143,7 +143,7 @@ test "the border above a mend in the top row is the first carpet's" {
   expect of_carpet(carpet)[189 * 117..] == chart(carpet.first.bands)[189 * 117..]
 }
 
-test "a carpet with no mends has the knots that it had before there were stitches" {
+test "four carpets with no mends match their checksums" {
   (code, checksum) = each(
     (home_life, 525_563_253),
     (with_goats, 675_005_071),

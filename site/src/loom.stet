@@ -2,6 +2,7 @@
 import browser
 import ./chart { Knots }
 import ./cloth { Cloth }
+import ./noise { noise }
 import ./paint/frame
 import ./paint/shuttle { Tuft }
 import ./paint/threads
@@ -77,7 +78,7 @@ fn loose_tufts(line: Int, target: Knots, now: F64) -> List<Tuft> {
   var tufts = List<Tuft>()
   for x in 0..chart.width {
     at = line * chart.width + x
-    if target[at] is none and @cloth.knots[at] is some(dye) and chart.noise(x, line) % 5 == 0 {
+    if target[at] is none and @cloth.knots[at] is some(dye) and noise(x, line) % 5 == 0 {
       tufts.push(Tuft { x, line, dye, loosed_at: now })
     }
   }

@@ -1,7 +1,7 @@
 // The tune of a verse. Each line's phrase comes from its words, so a substitute changes the tune
 // of just its own line, and a verse that's restored sounds as it did.
 import ./bands { Band }
-import ./chart { noise }
+import ./noise { noise }
 import ./verses { verse }
 
 // The mode is Hijaz on D, in semitones above the keynote.

@@ -2,6 +2,7 @@
 import browser
 import ../chart
 import ../figures
+import ../noise { noise }
 import ../scene
 import ../story { chapters }
 
@@ -31,7 +32,7 @@ fn paint_beam(pen: CanvasRenderingContext2D, top: F64) {
 // The warps are gathered in threes where they go round the beams.
 fn paint_warp(pen: CanvasRenderingContext2D, x: Int) {
   (straight, gathered) = (F64(scene.left + x) + 0.5, F64(scene.left + x / 3 * 3) + 1.5)
-  pen.stroke_style = "rgb(226 208 172 / {0.3 + F64(chart.noise(x, 0) % 5) * 0.04})"
+  pen.stroke_style = "rgb(226 208 172 / {0.3 + F64(noise(x, 0) % 5) * 0.04})"
   pen.line_width = 0.3
   pen.begin_path()
   pen.move_to(gathered, 0)

@@ -3,6 +3,7 @@ import browser
 import math { pi }
 import ../chart
 import ../dyes { Dye }
+import ../noise { noise }
 import ../scene
 
 // A tuft is drawn from where and when it came loose. Times are in seconds.
@@ -12,7 +13,7 @@ pub const fall_time = 1.4
 
 pub fn paint_tuft(pen: CanvasRenderingContext2D, tuft: Tuft, now: F64) {
   age = now - tuft.loosed_at
-  drift = F64(chart.noise(tuft.x, tuft.line) % 100) / 50.0 - 1.0
+  drift = F64(noise(tuft.x, tuft.line) % 100) / 50.0 - 1.0
   x = F64(scene.left + tuft.x) + drift * age * 5.0
   y = F64(scene.line_top(tuft.line)) + (16.0 + drift * 5.0) * age * age
   pen.global_alpha = max(1.0 - age / fall_time, 0.0)

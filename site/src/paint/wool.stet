@@ -2,6 +2,7 @@
 import browser
 import ../chart { Knots }
 import ../dyes { Dye }
+import ../noise { noise }
 import ../scene
 
 const shade_count = 6
@@ -21,7 +22,7 @@ pub fn paint_line(pen: CanvasRenderingContext2D, knots: Knots, line: Int) {
     dye = knots[line * chart.width + x] else continue
 
     // Hand-dyed wool is streaked along the line, as well as uneven from knot to knot.
-    shade = chart.noise(x / 23, line) % 3 + chart.noise(x, line) % 4
+    shade = noise(x / 23, line) % 3 + noise(x, line) % 4
     paint_knot(pen, scene.left + x, scene.line_top(line), dye, shade)
   }
 }
