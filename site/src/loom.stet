@@ -123,7 +123,12 @@ pub view Loom() {
   }
 
   task paint_threads {
-    restart on @all_strands, @rows_passed, @pixels_a_knot, @wipes, session.focus, session.selected
+    restart on @all_strands,
+      @rows_passed,
+      @pixels_a_knot,
+      @wipes,
+      session.row_in_hand,
+      session.selected
 
     await next_draw()
     pen = fresh_pen("threads") else return
@@ -132,7 +137,7 @@ pub view Loom() {
       threads.shade_unrelated(pen, shown, row, session.on_loom.size)
     }
 
-    threads.paint(pen, shown, session.focus, dims_others: session.selected is not none)
+    threads.paint(pen, shown, session.row_in_hand, dims_others: session.selected is not none)
   }
 
   <div

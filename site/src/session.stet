@@ -56,7 +56,7 @@ pub live knots: Knots = match @stage {
 
 // The row that the panel is about, and whose threads are picked out. Unless the visitor picks
 // one, it's the row just woven, or the lowest hole, since mending that may bring back the others.
-pub live focus: Size? = match @stage {
+pub live row_in_hand: Size? = match @stage {
   _ if @is_comparing => none
   _ if @selected is not none => @selected
   :weaving(life) => Size.of(life.bands.size - 1)
@@ -67,7 +67,7 @@ pub live focus: Size? = match @stage {
 // The row whose verse the panel is showing.
 pub live sung_row: Size? = match @stage {
   :finished(carpet) => @selected else @reworked else carpet.unpicked else row_count - 1
-  else => @focus
+  else => @row_in_hand
 }
 
 // This hears Back and Forward.
@@ -75,26 +75,27 @@ task follow_address {
   restart on @addressed
 
   next = @addressed else :welcome
-  if next != @stage { enter(next) }
+  if next != @stage { show_stage(next) }
 }
 
-pub fn begin() { start(:weaving(Life())) }
+pub fn begin() { push_stage(:weaving(Life())) }
 
-pub fn open_sample() { start(Stage.of_life(sample)) }
+pub fn open_sample() { push_stage(Stage.of_life(sample)) }
 
-pub fn resume() { start(@left_behind else return) }
+// This is "Go on with her life".
+pub fn resume() { push_stage(@left_behind else return) }
 
 pub fn choose(choice: Choice) {
   :weaving(life) = @stage else return
   var longer = copy life
-  if longer.add(choice) { go_on(Stage.of_life(longer)) }
+  if longer.add(choice) { replace_stage(Stage.of_life(longer)) }
 }
 
 pub fn take_back() {
   :weaving(life) = @stage else return
   var shorter = copy life
   shorter.take_back()
-  go_on(:weaving(shorter))
+  replace_stage(:weaving(shorter))
 }
 
 // This changes the address just once, since it falls behind after many quick changes.
@@ -106,7 +107,7 @@ pub fn let_her_finish() {
     if not whole.add(open[Random.below(open.size)]) { panic("the choice was open to her") }
   }
 
-  go_on(Stage.of_life(whole))
+  replace_stage(Stage.of_life(whole))
 }
 
 pub fn unpick(row: Size, choice: Choice) { rework(row, carpet => carpet.unpick(row, choice)) }
@@ -135,7 +136,7 @@ pub fn select(row: Size) {
   turn_page()
 }
 
-// The focus goes back to the row's button, so that the keyboard can go on to the next row.
+// The keyboard's focus goes back to the row's button, so that it can go on to the next row.
 pub fn close_row() {
   row = @selected.take() else return
   Window.focus("row-{row}")
@@ -148,9 +149,9 @@ fn rework(row: Size, change: fn(edit Carpet) -> Bool) {
   if not change(edit changed) { return }
   undone = effects(carpet, changed).undone.size
   if undone == 0 {
-    go_on(:finished(changed))
+    replace_stage(:finished(changed))
   } else {
-    start(:finished(changed))
+    push_stage(:finished(changed))
     toasts.show(
       "That undid {undone.with_noun("mend", "mends")}. Your browser’s Back button brings the last carpet back."
     )
@@ -159,21 +160,23 @@ fn rework(row: Size, change: fn(edit Carpet) -> Bool) {
   @reworked = row
 }
 
-// A stage that leaves some of the visitor's work behind gets its own place in the history, so Back
-// returns to the carpet before it.
-fn start(take next: Stage) {
-  enter(next)
+// Adds a place to the history. That's for a stage that leaves the welcome or some of the visitor's
+// work behind, so that Back returns to it.
+fn push_stage(take next: Stage) {
+  show_stage(next)
   router.push(@stage.address())
 }
 
-fn go_on(take next: Stage) {
-  enter(next)
+// Takes over the present place in the history, so Back doesn't stop at the stage before.
+fn replace_stage(take next: Stage) {
+  show_stage(next)
   router.replace(@stage.address())
 }
 
-fn enter(take next: Stage) {
-  @left_behind = if next is :welcome and not @bands.is_empty() { @stage } else { none }
-  @stage = next
+// Leaves the history and the address alone.
+fn show_stage(take next: Stage) {
+  last = replace(edit @stage, next)
+  @left_behind = if @stage is :welcome and last.has_rows() { last } else { none }
   @selected = none
   @reworked = none
   @is_comparing = false

@@ -10,6 +10,15 @@ pub fn Stage.of_life(life: Life) -> Stage {
   if life.bands.size == row_count { :finished(Carpet(life)) } else { :weaving(life) }
 }
 
+// Whether the visitor has any rows. The carpet on the welcome page isn't theirs yet.
+pub fn Stage.has_rows(self) -> Bool {
+  match self {
+    :welcome => false
+    :weaving(life) => not life.bands.is_empty()
+    :finished(_) => true
+  }
+}
+
 // `life` spells the first weaving, and `then` the carpet after an unpicking. Returns none if they
 // spell something that couldn't have been woven.
 pub fn Stage.read(life: Text?, then: Text?) -> Stage? {

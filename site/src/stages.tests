@@ -23,7 +23,7 @@ test "the welcome, and each row of a first weaving, opens from its address" (pic
   var life = lived(picks)
   for rows in reverse 0..=12 {
     stage = Stage.of_life(life)
-    expect (stage is :finished(_)) == (rows == 12)
+    expect (stage is :finished(_)) == (rows == 12) and stage.has_rows() == (rows > 0)
     expect opened(stage.address().text()) == stage
     life.take_back()
   }

@@ -15,8 +15,8 @@ table color(kind: Kind) -> Str {
   :possession => "#86bfe0"
 }
 
-pub fn paint(pen: CanvasRenderingContext2D, strands: [Strand], focus: Int?, dims_others: Bool) {
-  picked = strands.filter(strand => focus is some(row) and strand.touches(row))
+pub fn paint(pen: CanvasRenderingContext2D, strands: [Strand], in_hand: Int?, dims_others: Bool) {
+  picked = strands.filter(strand => in_hand is some(row) and strand.touches(row))
   pen.line_cap = :round
   pen.global_alpha = if dims_others { 0.3 } else { 0.85 }
   for strand in strands { paint_strand(pen, strand, 0.5) }
@@ -28,12 +28,12 @@ pub fn paint(pen: CanvasRenderingContext2D, strands: [Strand], focus: Int?, dims
     if strand.source is some(source) { paint_ring(pen, strand, source) }
   }
 
-  // A name goes at the end that's away from the focus, where it has a lane to itself.
+  // A name goes at the end that's away from the row in hand, where it has a lane to itself.
   for strand in picked {
     paint_name(
       pen,
       strand,
-      if strand.need.row == focus { strand.source else strand.need } else { strand.need },
+      if strand.need.row == in_hand { strand.source else strand.need } else { strand.need },
     )
   }
 }

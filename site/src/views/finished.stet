@@ -24,7 +24,7 @@ pub view Finished(carpet: Carpet) {
 
   if session.is_comparing {
     <p class="aside">"The loom is showing the first carpet. Press again for the rewoven one."</p>
-  } else if session.focus is some(row) {
+  } else if session.row_in_hand is some(row) {
     if session.selected is none { <WayToMends row={row}/> }
     <Detail key={row} carpet={carpet} row={row}/>
   } else if carpet.unpicked is none {

@@ -12,10 +12,10 @@ fn toggle(row: Size) {
 pub view Rows() {
   // On a small screen the loom scrolls, so this keeps the row that's in hand in sight.
   task follow_row {
-    restart on session.focus, session.sung_row
+    restart on session.row_in_hand, session.sung_row
 
     await next_draw()
-    Window.scroll_into_view("row-{session.focus else session.sung_row else 0}")
+    Window.scroll_into_view("row-{session.row_in_hand else session.sung_row else 0}")
   }
 
   <ol class="rows" aria-label="The rows of the carpet">
@@ -24,7 +24,7 @@ pub view Rows() {
         <button
           id="row-{row}"
           class="plain"
-          class.current={session.focus == row}
+          class.current={session.row_in_hand == row}
           disabled={row >= session.on_loom.size}
           aria-pressed={session.selected == row}
           on.click={if is_first_click(event) { toggle(row) }}

@@ -12,7 +12,7 @@ pub view Weaving(life: Life) {
   row = life.bands.size
   chapter = chapters[row]
 
-  if session.focus is some(sung) { <Sung key={sung} row={sung} band={life.bands[sung]}/> }
+  if session.row_in_hand is some(sung) { <Sung key={sung} row={sung} band={life.bands[sung]}/> }
   <section>
     <h2 id="heading" class="eyebrow" tabindex="-1">
       "Row {row + 1} of {row_count} · Age {chapter.age}"
