@@ -254,10 +254,10 @@ h2.eyebrow { color: var(--madder) }
 
 dialog:has(.song, .sampler) { width: min(36rem, 100vw - 1.5rem); max-width: none; color: var(--ink); background: var(--paper) }
 .song { display: grid; gap: 1.5rem }
-.song header, .sampler header { display: flex; align-items: center; justify-content: space-between }
+.dialog-header { display: flex; align-items: center; justify-content: space-between }
 .song section { display: grid; gap: 0.35rem }
 .song :is(h2, h3, p, blockquote) { margin: 0 }
-.song h2, .sampler h2 { font-size: 1.8rem; color: var(--madder) }
+.dialog-header h2 { font-size: 1.8rem; color: var(--madder) }
 .difference { justify-self: start; padding: 0.05em 0.4em; font-size: 0.88rem; background: #f3d68e; border-radius: 3px }
 
 /* The sampler of her other lives */

@@ -10,7 +10,7 @@ import ./codes { spell }
 import ./story { chapters }
 import ./support/lives { home_life, sample_life, spelled }
 import ./support/tabs { open_calm }
-import ./verses { listed }
+import ./wording { listed }
 
 with test_tabs
 

@@ -8,7 +8,7 @@ import ./mending { Effects }
 import ./sampler { Line, Odds }
 import ./story { chapters }
 import ./things { Thing }
-import ./verses { listed }
+import ./wording { listed }
 
 pub fn lack(need: Need) -> Text {
   "She lacks {need.label}: {listed(need.ways.map(way => Text(way.thing.label)), "or")}."

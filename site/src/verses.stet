@@ -2,6 +2,7 @@
 import ./bands { Band }
 import ./choices { Way }
 import ./things { Thing }
+import ./wording { capitalized }
 
 // The thing that a line names is kept apart from its other words, so that the page can mark it.
 pub data Line { before: Text, named: Thing? = none, after: Text = "" }
@@ -42,14 +43,3 @@ pub fn Line.name(self) -> Text {
 }
 
 pub fn Line.words(self) -> Text { "{@before}{@name()}{@after}" }
-
-pub fn capitalized(words: Str) -> Text {
-  first = words.first_bytes(1)
-  "{first.upper_ascii()}{words[first.size..]}"
-}
-
-// Joins words as in "a, b or c".
-pub fn listed(words: [Text], joiner: Str) -> Text {
-  last = words.last() else return ""
-  if words.size == 1 { last } else { "{words[..words.size - 1].join(", ")} {joiner} {last}" }
-}

@@ -35,7 +35,3 @@ test "every line of the story is sung whole, with its thing's name in place of t
     }
   }
 }
-
-expect listed([], "or") == ""
-expect listed(["Nana"], "or") == "Nana"
-expect listed(["Nana", "Leyla", "Davit"], "or") == "Nana, Leyla or Davit"

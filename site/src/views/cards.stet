@@ -7,8 +7,9 @@ import ../mending { forecast }
 import ../story { chapters }
 import ../telling
 import ../things { Thing }
-import ../verses { capitalized, listed }
+import ../wording { capitalized, listed }
 import ./chips { Chip, Chips }
+import ./clicks { is_first_click }
 
 // The row is the one that follows the earlier bands. Cards that can mend it in a finished carpet
 // also say what they would do to the rows above.
@@ -43,9 +44,6 @@ pub view Cards(
     }
   </div>
 }
-
-// A press puts new buttons under the pointer, which the rest of a double click mustn't press too.
-pub fn is_first_click(event: PointerEvent) -> Bool { event.click_count <= 1 }
 
 view Terms(earlier: [Band], need: Need, thread: Thread?) {
   <span class="term">

@@ -8,7 +8,7 @@ import ../sampler { odds }
 import ../session
 import ../story { chapters }
 import ../telling
-import ../verses { capitalized }
+import ../wording { capitalized }
 import ./cards { Cards, Gifts }
 import ./chips { Chip }
 import ./song { Verse }

@@ -9,7 +9,7 @@ import ../session
 import ../story { chapters }
 import ../strands { threads_from }
 import ../telling { counted, effects }
-import ./cards { is_first_click }
+import ./clicks { is_first_click }
 import ./detail { Detail }
 import ./reckoning { Reckoning }
 import ./song { Sung, Verse }

@@ -9,7 +9,8 @@ import ../sampler { Line, in_every_life, lines, most_hung_on }
 import ../session
 import ../story { chapters, row_count }
 import ../telling
-import ./cards { is_first_click }
+import ./clicks { is_first_click }
+import ./dialog_header { DialogHeader }
 
 pub view OtherLives(carpet: Carpet) {
   var is_open = false
@@ -46,12 +47,11 @@ view Sampler(carpet: Carpet, on.close) {
 
   <Dialog aria-label="Her other lives" on.close={on.close()}>
     <article class="sampler">
-      <header>
-        <h2>"Her other lives"</h2>
-        <button class="ghost icon" aria-label="Close the other lives" on.click={on.close()}>
-          <Icon name={icons.x}/>
-        </button>
-      </header>
+      <DialogHeader
+        title="Her other lives"
+        close_label="Close the other lives"
+        on.close={on.close()}
+      />
       <p class="hung-on">{telling.hung_on(most_hung_on(@all))}</p>
       <p class="aside">"Press a line to weave that life."</p>
       <data_table.Table table={@table} label="The ways to unpick the first carpet" cards={false}>

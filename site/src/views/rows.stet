@@ -3,7 +3,7 @@ import ../fates { fate }
 import ../session
 import ../story { chapters }
 import ../telling { note }
-import ./cards { is_first_click }
+import ./clicks { is_first_click }
 
 fn toggle(row: Size) {
   if session.selected == row { session.close_row() } else { session.select(row) }

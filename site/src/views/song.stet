@@ -1,10 +1,10 @@
 // Her verses, with the names of things marked in the colors of their threads.
-import icons { Icon }
 import widgets/dialog { Dialog }
 import ../bands { Band }
 import ../fates { substitutes }
 import ../story { chapters }
 import ../verses { verse }
+import ./dialog_header { DialogHeader }
 
 // The verse that she has just sung.
 pub view Sung(row: Size, band: Band) {
@@ -30,12 +30,7 @@ pub view Verse(band: Band) {
 pub view Song(first: [Band], bands: [Band], on.close) {
   <Dialog aria-label="Maral’s song" on.close={on.close()}>
     <article class="song">
-      <header>
-        <h2>"Maral’s song"</h2>
-        <button class="ghost icon" aria-label="Close the song" on.click={on.close()}>
-          <Icon name={icons.x}/>
-        </button>
-      </header>
+      <DialogHeader title="Maral’s song" close_label="Close the song" on.close={on.close()}/>
       for row, band in bands key row {
         <section>
           <h3 class="eyebrow">"At {chapters[row].age}"</h3>

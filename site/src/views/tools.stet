@@ -6,7 +6,7 @@ import ../picture
 import ../session
 import ../stages { Stage }
 import ../voice
-import ./cards { is_first_click }
+import ./clicks { is_first_click }
 import ./other_lives { OtherLives }
 import ./song { Song }
 

@@ -4,8 +4,9 @@ import ../belongings { belongings }
 import ../life { Life }
 import ../session
 import ../story { chapters, row_count }
-import ./cards { Cards, is_first_click }
+import ./cards { Cards }
 import ./chips { Chips }
+import ./clicks { is_first_click }
 import ./song { Sung }
 
 pub view Weaving(life: Life) {
