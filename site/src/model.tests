@@ -6,7 +6,7 @@ import ./choices { Choice, Way }
 import ./codes
 import ./fates { Fate }
 import ./mending { Effects, forecast, mending }
-import ./sampler { Line, Odds, in_every_life, lines, most_hung_on, odds }
+import ./sampler { Odds, SamplerLine, in_every_life, lines, most_hung_on, odds }
 import ./story { chapters, row_count }
 import ./support/lives { Pick, Row, lived }
 import ./things { Thing }
@@ -208,9 +208,9 @@ test "whatever has been mended, each card's forecast is the model's" (
   }
 }
 
-fn model_lines(first: [Choice]) -> List<Line> {
+fn model_lines(first: [Choice]) -> List<SamplerLine> {
   usual = ways_through(first, List.filled(12, none))
-  var expected = List<Line>()
+  var expected = List<SamplerLine>()
   for row in 0..6 {
     for choice in chapters[row].choices {
       var other: List<Choice> = first
@@ -226,7 +226,7 @@ fn model_lines(first: [Choice]) -> List<Line> {
       }
 
       anyway = taken[row + 1..].count(ways => ways is not none)
-      expected.push(Line { row, choice, fates, anyway })
+      expected.push(SamplerLine { row, choice, fates, anyway })
     }
   }
 

@@ -49,22 +49,27 @@ spec fn unpickings_below(first: Life, rows: Int) -> [(Int, Choice)?] {
 }
 
 // One way to unpick the first carpet, and the fate that it gives every row.
-pub data Line { row: Size, choice: Choice, fates: List<Fate>, anyway: Int }
+pub data SamplerLine { row: Size, choice: Choice, fates: List<Fate>, anyway: Int }
 
-pub fn lines(first: Life) -> List<Line> {
+pub fn lines(first: Life) -> List<SamplerLine> {
   claim result.size == other_lives(first).size
   claim every at, line in result { shows(line, other_lives(first)[at]) }
 
   other_lives(first).map(line_of)
 }
 
-fn line_of(carpet: Carpet) -> Line {
+fn line_of(carpet: Carpet) -> SamplerLine {
   row = carpet.unpicked else panic("each other life has an unpicked row")
-  Line { row, choice: carpet.bands[row].choice, fates: fates(carpet), anyway: count_anyway(carpet) }
+  SamplerLine {
+    row,
+    choice: carpet.bands[row].choice,
+    fates: fates(carpet),
+    anyway: count_anyway(carpet),
+  }
 }
 
 // The line has the carpet's unpicking, its strip, and the count in its heading.
-spec fn shows(line: Line, carpet: Carpet) -> Bool {
+spec fn shows(line: SamplerLine, carpet: Carpet) -> Bool {
   carpet.unpicked == line.row
     and carpet.bands[line.row].choice == line.choice
     and line.fates == fates(carpet)
@@ -96,12 +101,12 @@ pub proof fn a_press_gives_its_line(carpet: Carpet, at: Size) {
   }
 }
 
-fn after_press(take carpet: Carpet, line: Line) -> Carpet {
+fn after_press(take carpet: Carpet, line: SamplerLine) -> Carpet {
   _ = carpet.switch_to(line.row, line.choice)
   carpet
 }
 
-pub fn Line.holes(self) -> List<Size> {
+pub fn SamplerLine.holes(self) -> List<Size> {
   claim every row: Size { result.has(row) == (@fates.get(row) == :hole) }
   claim is_rising(result) and result.size == @fates.count(it => it == :hole)
 
@@ -114,7 +119,7 @@ pub fn Line.holes(self) -> List<Size> {
 }
 
 // The rows that have a line with the most holes, unless no line has any.
-pub fn most_hung_on(all: [Line]) -> List<Size> {
+pub fn most_hung_on(all: [SamplerLine]) -> List<Size> {
   claim is_rising(result)
   claim every row: Size {
     result.has(row)

@@ -5,7 +5,7 @@ import ./choices { Need }
 import ./fates { Fate, Substitute, fate, fates, stands_in, substitutes }
 import ./life { Life }
 import ./mending { Effects }
-import ./sampler { Line, Odds }
+import ./sampler { Odds, SamplerLine }
 import ./story { chapters }
 import ./things { Thing }
 import ./wording { listed }
@@ -72,9 +72,9 @@ pub fn counted(kind: Fate, count: Int) -> Text {
   if kind == :hole { count.with_noun("hole", "holes") } else { "{count} {kind.label}" }
 }
 
-// What the mends have done, in a sentence for the rows brought back and one for those lost.
-pub fn effects(done: Effects) -> List<Text> {
-  (back, cost) = (done.brought_back, done.cost)
+// The sentences under the heading: "Mending brought back 1 more, at 19." and "Mending cost…"
+pub fn what_mending_did(effects: Effects) -> List<Text> {
+  (back, cost) = (effects.brought_back, effects.cost)
   var sentences = List<Text>()
   if not back.is_empty() {
     sentences.push("Mending brought back {back.size} more, at {ages(back)}.")
@@ -87,9 +87,9 @@ pub fn effects(done: Effects) -> List<Text> {
   sentences
 }
 
-// What a mend would do to the rows above it.
-pub fn prospects(forecast: Effects) -> List<Text> {
-  (back, cost, undone) = (forecast.brought_back, forecast.cost, forecast.undone)
+// The sentences on a mending card: "Would bring back 24.", "Would cost…" and "Would undo…"
+pub fn what_mend_would_do(effects: Effects) -> List<Text> {
+  (back, cost, undone) = (effects.brought_back, effects.cost, effects.undone)
   var sentences = List<Text>()
   if not back.is_empty() { sentences.push("Would bring back {ages(back)}.") }
   if not cost.is_empty() { sentences.push("Would cost {ages(cost)}.") }
@@ -102,7 +102,7 @@ pub fn prospects(forecast: Effects) -> List<Text> {
 }
 
 // What a screen reader hears of a line of the sampler, after its choice.
-pub fn summary(line: Line) -> Text {
+pub fn summary(line: SamplerLine) -> Text {
   holes = line.holes()
   gaps = match holes.size {
     0 => "No holes."
@@ -110,10 +110,13 @@ pub fn summary(line: Line) -> Text {
     else => "Holes at {ages(holes)}."
   }
 
-  "At {chapters[line.row].age}. {share(line)} would happen anyway. {gaps}"
+  "At {chapters[line.row].age}. {anyway_out_of_later(line)} would happen anyway. {gaps}"
 }
 
-pub fn share(line: Line) -> Text { "{line.anyway} of {line.fates.size - line.row - 1}" }
+// How many of a line's later rows would happen anyway, as in "6 of 11".
+pub fn anyway_out_of_later(line: SamplerLine) -> Text {
+  "{line.anyway} of {line.fates.size - line.row - 1}"
+}
 
 // The sentence above the sampler's lines.
 pub fn hung_on(rows: [Size]) -> Text {
@@ -124,8 +127,8 @@ pub fn hung_on(rows: [Size]) -> Text {
   }
 }
 
-// The sentence below them, if any rows are in every life.
-pub fn constants(first: Life, rows: [Size]) -> Text? {
+// The sentence below them, as in "In every life: 56 and 80.", if there are any such rows.
+pub fn every_life(first: Life, rows: [Size]) -> Text? {
   if rows.is_empty() { return none }
   marked = rows.map(row => {
     mark = if first.bands[row].choice.needs.is_empty() { " (needs nothing)" } else { "" }

@@ -39,7 +39,7 @@ expect likelihood(Odds { kept: 1, out_of: 4 })
 expect likelihood(Odds { kept: 10, out_of: 11 })
   == "Of the 11 ways to unpick an earlier row, 10 leave this standing."
 
-expect effects(Effects { brought_back: [3, 5], cost: [8, 9, 11], undone: [] }) == [
+expect what_mending_did(Effects { brought_back: [3, 5], cost: [8, 9, 11], undone: [] }) == [
   "Mending brought back 2 more, at 19 and 29.",
   "Mending cost 3 that had held, at 48, 56 and 80.",
 ]

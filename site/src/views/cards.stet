@@ -37,7 +37,9 @@ pub view Cards(
           }
           <Gifts earlier={earlier} choice={choice}/>
           if carpet is some(standing) and forecast(standing, earlier.size, choice) is some(it) {
-            for sentence in telling.prospects(it) { <span class="prospect">{sentence}</span> }
+            for sentence in telling.what_mend_would_do(it) {
+              <span class="prospect">{sentence}</span>
+            }
           }
         </span>
       </button>

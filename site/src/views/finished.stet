@@ -8,7 +8,7 @@ import ../mending { mending }
 import ../session
 import ../story { chapters }
 import ../strands { threads_from }
-import ../telling { counted, effects }
+import ../telling { counted, what_mending_did }
 import ./clicks { is_first_click }
 import ./detail { Detail }
 import ./reckoning { Reckoning }
@@ -50,7 +50,7 @@ view Invitation(carpet: Carpet) {
   <section class="sung">
     if session.reworked is not none {
       <h2 id="heading" tabindex="-1">"The first carpet is back"</h2>
-      <Knots carpet={carpet}/>
+      <ChangedKnots carpet={carpet}/>
     } else {
       <h2 id="heading" tabindex="-1">"The carpet is finished"</h2>
     }
@@ -87,7 +87,7 @@ view Tally(carpet: Carpet, unpicked: Size) {
     <h2 id="heading" tabindex="-1">
       "{count_anyway(carpet)} of the {later.size} later rows would have happened anyway"
     </h2>
-    for sentence in effects(mending(carpet)) { <p class="mending">{sentence}</p> }
+    for sentence in what_mending_did(mending(carpet)) { <p class="mending">{sentence}</p> }
     <div class="strip" aria-hidden="true">
       for at, it in later key at {
         <span class={it.name}>"{chapters[unpicked + 1 + at].age}"</span>
@@ -99,7 +99,7 @@ view Tally(carpet: Carpet, unpicked: Size) {
         if count > 0 { <li class={kind.name}>{counted(kind, count)}</li> }
       }
     </ul>
-    <Knots carpet={carpet}/>
+    <ChangedKnots carpet={carpet}/>
     <div class="row">
       <button class="small" aria-pressed={session.is_comparing} on.click={session.compare()}>
         <Icon name={icons.eye}/>"See the first carpet"
@@ -112,7 +112,7 @@ view Tally(carpet: Carpet, unpicked: Size) {
 }
 
 // This is counted even after a restoring, so that the page never just takes the rule's word for it.
-view Knots(carpet: Carpet) {
+view ChangedKnots(carpet: Carpet) {
   changed = chart.count_changed(chart.chart(carpet.first.bands), chart.of_carpet(carpet))
 
   <p class="term knots">

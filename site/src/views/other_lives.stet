@@ -5,7 +5,7 @@ import extra/data_table { Column, column }
 import widgets/dialog { Dialog }
 import ../carpet { Carpet }
 import ../fates { Fate }
-import ../sampler { Line, in_every_life, lines, most_hung_on }
+import ../sampler { SamplerLine, in_every_life, lines, most_hung_on }
 import ../session
 import ../story { chapters, row_count }
 import ../telling
@@ -40,7 +40,7 @@ view Sampler(carpet: Carpet, on.close) {
   live entries = List.filled_by(@all.size, at => Entry { at })
   live table = data_table.table(@entries, entry => "{entry.at}", columns())
 
-  fn press(line: Line) {
+  fn press(line: SamplerLine) {
     session.switch_to(line.row, line.choice)
     on.close()
   }
@@ -67,7 +67,7 @@ view Sampler(carpet: Carpet, on.close) {
             >
               {line.choice.title}
             </button>
-            "anyway" => "{telling.share(line)}"
+            "anyway" => "{telling.anyway_out_of_later(line)}"
             else => <Cell line={line} row={field.to_int() else panic("it isn't a row's column")}/>
           }
         }
@@ -78,14 +78,14 @@ view Sampler(carpet: Carpet, on.close) {
       <ul class="legend">
         for kind in [Fate.held, :substituted, :hole] { <li class={kind.name}>{kind.label}</li> }
       </ul>
-      if telling.constants(carpet.first, in_every_life(carpet.first)) is some(sentence) {
+      if telling.every_life(carpet.first, in_every_life(carpet.first)) is some(sentence) {
         <p class="every-life">{sentence}</p>
       }
     </article>
   </Dialog>
 }
 
-view Cell(line: Line, row: Int) {
+view Cell(line: SamplerLine, row: Int) {
   it = line.fates[row]
 
   if row > line.row {
