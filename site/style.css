@@ -17,6 +17,8 @@
 
 body { margin: 0; background: var(--night) }
 
+/* The loom, as it is in a wide window. The last part of this file has the other layouts. */
+
 /* The panel gives way before the stage, whose least width keeps each row over 20px high. */
 main {
   display: grid;
@@ -32,23 +34,33 @@ main {
   background: radial-gradient(ellipse at 45% 45%, #40291d, var(--night) 75%);
 }
 
-/* The picture is 153 knots by 218, and is as large as leaves room for the rows' names beside it. */
 .loom {
-  --knot: min((100cqh - 1.5rem) / 218, (100cqw - 13.5rem) / 153);
+  /* These count knots. They must match scene.stet and chart.stet, or the rows' buttons won't lie
+     over their bands. */
+  --scene-width: 153; /* scene.width */
+  --scene-height: 218; /* scene.height */
+  --scene-left: 32; /* scene.left */
+  --bands-top: 19; /* scene.top + chart.border, which is also the room below the bands */
+  --chart-width: 117; /* chart.width */
+  --band-height: 15; /* chart.band_height */
+
+  /* A knot is as large as leaves room for the rows' names beside the picture. */
+  --knot: min((100cqh - 1.5rem) / var(--scene-height), (100cqw - 13.5rem) / var(--scene-width));
   position: relative;
-  height: calc(var(--knot) * 218);
-  width: calc(var(--knot) * 153 + 12.5rem);
+  height: calc(var(--knot) * var(--scene-height));
+  width: calc(var(--knot) * var(--scene-width) + 12.5rem);
 
   /* 100cqw includes any scrollbar, so the room for that comes out of the rows' names. */
   max-width: 100%;
 }
 
-.layers, .layers canvas { position: absolute; width: calc(var(--knot) * 153); height: 100% }
+.layers, .layers canvas { position: absolute; width: calc(var(--knot) * var(--scene-width)); height: 100% }
 
-/* The rows' buttons cover their bands, which are 15 knots high, and run on past the carpet's edge. */
+/* The rows' buttons cover their bands, and run on past the carpet's edge. */
 .rows {
   position: absolute;
-  inset: calc(var(--knot) * 19) 0 calc(var(--knot) * 19) calc(var(--knot) * 32);
+  inset: calc(var(--knot) * var(--bands-top)) 0;
+  left: calc(var(--knot) * var(--scene-left));
   display: flex;
   flex-direction: column-reverse;
   margin: 0;
@@ -56,7 +68,7 @@ main {
   list-style: none;
 }
 
-.rows li { height: calc(var(--knot) * 15); margin: 0 }
+.rows li { height: calc(var(--knot) * var(--band-height)); margin: 0 }
 
 .rows button {
   display: grid;
@@ -67,7 +79,7 @@ main {
   width: 100%;
   height: 100%;
   min-height: 0;
-  padding: 0 0.3rem 0 calc(var(--knot) * 117 + 0.6rem);
+  padding: 0 0.3rem 0 calc(var(--knot) * var(--chart-width) + 0.6rem);
   font-size: clamp(0.7rem, var(--knot) * 4, 1rem);
   line-height: 1.15;
   text-align: start;
@@ -78,7 +90,7 @@ main {
   opacity: 1;
 
   /* In a low stage, a whole margin would push the row itself out of sight. */
-  scroll-margin-block: min(var(--knot) * var(--knots-around, 24), 50cqh - var(--knot) * 7.5);
+  scroll-margin-block: min(var(--knot) * var(--knots-around, 24), 50cqh - var(--knot) * var(--band-height) / 2);
 }
 
 /* Where the loom scrolls, this shows the whole outline of a mend that's two rows from the one in hand. */
@@ -161,6 +173,10 @@ h2.eyebrow { color: var(--madder) }
 /* Choices */
 
 .cards { display: grid; gap: 0.5rem }
+#cards { scroll-margin-block: 0.6rem }
+
+/* Only a narrow window shows the button that leads to the cards. */
+.to-mends { display: none; flex: none }
 
 .option {
   display: grid;
@@ -238,26 +254,39 @@ h2.eyebrow { color: var(--madder) }
 .detail .lack { color: var(--madder) }
 .detail mark { margin-left: 0.2em; padding: 0.05em 0.25em; color: var(--ink); background: #f3d68e; border-radius: 3px }
 
-/* The tools, and the whole song */
+/* The tools, and their notices */
 
-.tools { display: flex; flex-wrap: wrap; justify-content: space-around; padding: 0.3rem; background: #ebdfc4; border-top: 1px solid var(--rule) }
+.tools {
+  container-type: inline-size;
+  display: flex;
+  flex-wrap: wrap;
+  justify-content: space-around;
+  padding: 0.3rem;
+  background: #ebdfc4;
+  border-top: 1px solid var(--rule);
+}
+
 .tools > button { gap: 0.25rem; padding-inline: 0.25rem; font-size: 0.85rem }
 .tools > .other-lives { color: var(--madder) }
 .toasts { --toasts-inset: auto auto 1rem 1rem }
 
 /* Six buttons only fit across a narrow panel if each has its name under its icon. */
-.tools { container-type: inline-size }
-
 @container (max-width: 27rem) {
   .tools:has(.other-lives) > button { flex-direction: column; gap: 0; height: auto; min-height: 0; padding-block: 0; font-size: 0.8rem; line-height: 1.15 }
 }
 
-dialog:has(.song, .sampler) { width: min(36rem, 100vw - 1.5rem); max-width: none; color: var(--ink); background: var(--paper) }
-.song { display: grid; gap: 1.5rem }
+/* Both dialogs */
+
+dialog:has(.song, .sampler) { max-width: none; color: var(--ink); background: var(--paper) }
 .dialog-header { display: flex; align-items: center; justify-content: space-between }
+.dialog-header h2 { font-size: 1.8rem; color: var(--madder) }
+
+/* The whole song */
+
+dialog:has(.song) { width: min(36rem, 100vw - 1.5rem) }
+.song { display: grid; gap: 1.5rem }
 .song section { display: grid; gap: 0.35rem }
 .song :is(h2, h3, p, blockquote) { margin: 0 }
-.dialog-header h2 { font-size: 1.8rem; color: var(--madder) }
 .difference { justify-self: start; padding: 0.05em 0.4em; font-size: 0.88rem; background: #f3d68e; border-radius: 3px }
 
 /* The sampler of her other lives */
@@ -280,16 +309,43 @@ dialog:has(.sampler) { width: min(44rem, 100vw - 1rem); padding: clamp(0.6rem, 2
 .sampler [aria-current=true] { font-weight: 700; color: var(--madder) }
 .fate { display: block; height: 1.4rem; border-radius: 3px }
 
-/* On a phone, or wherever the two don't fit side by side, the loom is a window above the panel, which
-   follows the row that's in hand. */
+/* The layouts. There are four, and a rem in these queries is the browser's own, usually 16px.
 
+   Layout    The window is                          The loom is         A row shows
+   wide      over 56rem wide and over 30rem high    beside the panel    its age, name and note
+   tablet    upright, and 36rem to 56rem wide       above the panel     its age, name and note
+   phone     up to 35rem wide, or 36rem if upright  above the panel     its age and a bar
+   sideways  anything else                          beside the panel    its age and a bar
+
+   Below 56rem, the rows' names and the panel don't both fit beside the carpet. Below 36rem, the
+   names don't fit even without the panel. Below 35rem, the panel doesn't fit even without them. */
+
+/* In all but the wide layout, the stage is a window on the loom that follows the row in hand. */
+@media (max-width: 56rem), (max-height: 30rem) {
+  .stage { place-content: safe center; overflow: hidden auto }
+}
+
+/* Tablet and phone: the loom is above the panel. */
 @media (max-width: 56rem) and (orientation: portrait), (max-width: 35rem) {
   main { grid-template: 40dvh minmax(0, 1fr) / minmax(0, 1fr) }
-  .stage { place-content: safe center; overflow: hidden auto }
-  .loom { --knot: min((100cqw - 13.5rem) / 153, 3.6px) }
+  .loom { --knot: min((100cqw - 13.5rem) / var(--scene-width), 3.6px) }
   .paper { border-left: 0; border-top: 5px double var(--madder) }
 }
 
+/* Phone and sideways: a row keeps its age, and its note becomes a bar that shows its fate. */
+@media (max-width: 36rem), (max-height: 30rem), (max-width: 56rem) and (orientation: landscape) {
+  .loom { --knot: min((100cqw - 2rem) / var(--scene-width), 3px); width: calc(var(--knot) * var(--scene-width) + 1.5rem) }
+  .rows button { grid-template-columns: minmax(0, 1.2rem); padding-left: calc(var(--knot) * var(--chart-width) + 0.4rem); font-size: 0.85rem }
+  .rows .title { position: absolute; width: 1px; height: 1px; overflow: hidden; clip-path: inset(50%) }
+  .rows .note { grid-column: 1; width: 1rem; height: 4px; overflow: hidden; color: transparent; background: var(--fate); border-radius: 2px }
+
+  @media (forced-colors: active) {
+    .rows button { line-height: 1 }
+    .rows .note { forced-color-adjust: none; max-width: 100%; height: clamp(6px, var(--knot) * 4, 10px); border: var(--edge); border-radius: 0 }
+  }
+}
+
+/* Up to 36rem wide, in either of those, the words are smaller and closer. */
 @media (max-width: 36rem) {
   :root { --font-size: 16px }
   .panel { gap: 0.8rem; padding: 0.9rem 1rem }
@@ -298,27 +354,11 @@ dialog:has(.sampler) { width: min(44rem, 100vw - 1rem); padding: clamp(0.6rem, 2
   .toasts { --toasts-inset: 1rem 1rem auto 1rem }
 }
 
-/* The way to a hole's mends waits at the foot of a phone's panel, if there's room to clear the verse. */
-.to-mends { display: none; flex: none }
-#cards { scroll-margin-block: 0.6rem }
-
+/* The way to a hole's mends waits at the foot of a narrow window's panel, if there's room to clear
+   the verse. */
 @media (max-width: 56rem) and (min-height: 40rem) {
   .to-mends { display: inline-flex; position: sticky; bottom: 0; box-shadow: 0 0.5rem 0.4rem 0.9rem var(--paper) }
   .panel:has(.to-mends) { scroll-padding-bottom: 4rem }
-}
-
-/* Where the rows' names don't fit, each keeps its age, with the mark of its fate beneath. */
-@media (max-width: 36rem), (max-height: 30rem), (max-width: 56rem) and (orientation: landscape) {
-  .stage { place-content: safe center; overflow: hidden auto }
-  .loom { --knot: min((100cqw - 2rem) / 153, 3px); width: calc(var(--knot) * 153 + 1.5rem) }
-  .rows button { grid-template-columns: minmax(0, 1.2rem); padding-left: calc(var(--knot) * 117 + 0.4rem); font-size: 0.85rem }
-  .rows .title { position: absolute; width: 1px; height: 1px; overflow: hidden; clip-path: inset(50%) }
-  .rows .note { grid-column: 1; width: 1rem; height: 4px; overflow: hidden; color: transparent; background: var(--fate); border-radius: 2px }
-
-  @media (forced-colors: active) {
-    .rows button { line-height: 1 }
-    .rows .note { forced-color-adjust: none; max-width: 100%; height: clamp(6px, var(--knot) * 4, 10px); border: var(--edge); border-radius: 0 }
-  }
 }
 
 /* A high-contrast theme has no colors to spare, so there each fate is a pattern in the color of its text. */

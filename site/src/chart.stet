@@ -13,6 +13,7 @@ import ./story { chapters, row_count }
 
 part chart_proofs
 
+// `.loom` in style.css repeats the border, a band's height and the width, so keep the two alike.
 pub const border = 9
 pub const band_height = 15
 

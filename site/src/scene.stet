@@ -1,4 +1,5 @@
 // Where things are in the picture of the loom. The unit is one knot, from the top left corner.
+// `.loom` in style.css repeats some of these measures, and has to change with them.
 import ./chart
 
 // The threads between the rows hang in the wide margin on the left.

@@ -1,6 +1,8 @@
 // The page in windows of every size and shape, from 320 by 256 up.
 import random
 import test_tabs { BoundingBox, BrowserTab, css, open_blank_tab }
+import ./chart
+import ./scene
 import ./support/lives { with_goats }
 import ./support/tabs { mended_address, open_calm, phone, rewoven_address }
 
@@ -105,6 +107,22 @@ test "in any window, the row in hand is in sight, and each woven row can be seen
 test "a low stage with a large carpet still shows the whole row in hand" {
   tab = open_calm(mended_address, size: (560, 256))
   expect is_within(tab.bounding_box(css("#row-6")), tab.bounding_box(css(".stage")))
+}
+
+test "in each layout, the style sheet lays every row's button over the band that's painted there" {
+  tab = open_calm(mended_address, size: each((1280, 720), (768, 1024), phone, (844, 390)))
+  picture = tab.bounding_box(css("#knots"))
+  knot = picture.width / F64(scene.width)
+  expect (picture.height - F64(scene.height) * knot).abs() < 0.5
+  ages = tab.bounding_boxes(css(".rows .age"))
+  for row, button in tab.bounding_boxes(css(".rows button")) {
+    expect (button.x - picture.x - F64(scene.left) * knot).abs() < 0.5
+    expect (button.y - picture.y - F64(scene.band_top(row)) * knot).abs() < 0.5
+    expect (button.height - F64(chart.band_height) * knot).abs() < 0.5
+
+    // The age comes just after the carpet's edge.
+    expect 6.0 < ages[row].x - button.x - F64(chart.width) * knot < 11.0
+  }
 }
 
 test "the page fits a phone either way up, and keeps the row in hand in sight" {
