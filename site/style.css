@@ -100,9 +100,7 @@ main {
 .rows button.current { color: #fff6e0; box-shadow: 0 0 0 1.5px #f0e2c4 }
 .rows button:focus-visible { outline: 3px solid #ecbc54; outline-offset: 0 }
 .rows .age { color: #b09a7c; font-variant-numeric: tabular-nums }
-
-.rows .note { grid-column: 2; font-size: 0.88em; font-style: italic; color: var(--fate) }
-.rows .title:has(+ .hole) { text-decoration: line-through }
+.rows .note { grid-column: 2; font-size: 0.88em; font-style: italic }
 
 /* The panel */
 
@@ -223,25 +221,13 @@ h2.eyebrow { color: var(--madder) }
 .option.early svg { color: var(--madder) }
 .option.early small { font-size: 0.88rem; color: var(--faded) }
 
-/* What became of the rows */
-
-.unpicked { --fate: #fff6e0 }
-.held { --fate: #a5c08c }
-.substituted { --fate: #ecbc54 }
-.hole { --fate: #f08a6c }
-.mended { --fate: #9cc6e2 }
+/* The tally, the list of changes, and an open row */
 
 .panel .tally { gap: 0.5rem; padding-bottom: 1rem; border-bottom: 1px solid var(--rule) }
 .strip { display: flex; gap: 3px }
-.strip span { flex: 1; font-size: 0.78rem; line-height: 1.7; text-align: center; border-radius: 3px }
+.strip span { flex: 1; font-size: 0.78rem; line-height: 1.7; text-align: center }
 .legend { display: flex; flex-wrap: wrap; gap: 0 0.9rem; margin: 0; padding: 0; list-style: none; font-size: 0.92rem }
 .legend li { margin: 0 }
-.legend li::before, .changes li::before { content: ""; display: inline-block; width: 0.7em; height: 0.7em; margin-right: 0.35em; border-radius: 2px }
-.strip span, .fate, .legend li::before, .changes li::before { background: var(--fate); transition: background 0.6s }
-
-@media (forced-colors: none) {
-  .strip .hole, .fate.hole, .legend .hole::before { color: var(--madder); background: none; outline: 1.5px dashed var(--madder); outline-offset: -1.5px }
-}
 
 .changes { margin: 0; padding: 0; list-style: none; font-size: 0.95rem }
 .changes:empty { display: none }
@@ -250,7 +236,6 @@ h2.eyebrow { color: var(--madder) }
 .panel .detail { gap: 0.45rem }
 .detail header { display: flex; align-items: center; justify-content: space-between }
 .detail .eyebrow { color: var(--madder) }
-.detail.hole .verse { font-size: 1rem; color: var(--faded); text-decoration: line-through rgb(146 34 36 / 0.45) }
 .detail .lack { color: var(--madder) }
 .detail mark { margin-left: 0.2em; padding: 0.05em 0.25em; color: var(--ink); background: #f3d68e; border-radius: 3px }
 
@@ -307,7 +292,51 @@ dialog:has(.sampler) { width: min(44rem, 100vw - 1rem); padding: clamp(0.6rem, 2
 .sampler tr:has([aria-current=true]) td { background: #fffaf0 }
 .sampler tr:has([aria-current=true]) td:first-child { color: var(--paper); background: var(--madder) }
 .sampler [aria-current=true] { font-weight: 700; color: var(--madder) }
-.fate { display: block; height: 1.4rem; border-radius: 3px }
+
+/* The look exempts what's pressed or current from a high-contrast theme, which would leave it in our
+   colors. */
+@media (forced-colors: active) {
+  .sampler [aria-current=true] { color: HighlightText }
+  .rows button { forced-color-adjust: auto }
+  .rows button.current:not(:focus-visible) { outline: 2px solid Highlight }
+}
+
+/* The fates. Each has a dye. A high-contrast theme has no colors to spare, so for that each also has
+   a pattern and an edge, in the color of the theme's text. */
+
+.unpicked { --dye: #fff6e0; --edge: none; --pattern: linear-gradient(CanvasText 0 0) center / 100% 2px no-repeat }
+.held { --dye: #a5c08c; --edge: none; --pattern: CanvasText }
+.substituted { --dye: #ecbc54; --edge: 1px solid CanvasText; --pattern: repeating-linear-gradient(135deg, CanvasText 0 1.4px, Canvas 0 4.24px) }
+.hole { --dye: #f08a6c; --edge: 1px dotted CanvasText; --pattern: none }
+.mended { --dye: #9cc6e2; --edge: 2px solid CanvasText; --pattern: none }
+
+/* A hole's words are struck out. */
+.rows .title:has(+ .hole) { text-decoration: line-through }
+.detail.hole .verse { font-size: 1rem; color: var(--faded); text-decoration: line-through rgb(146 34 36 / 0.45) }
+
+/* A fate is marked in the strip, in the sampler's cells, before a key or a change, and by a row's
+   note. The small layouts draw that note as a bar, with the --bar values below. */
+.fate { display: block; height: 1.4rem }
+.legend li::before, .changes li::before { content: ""; display: inline-block; width: 0.7em; height: 0.7em; margin-right: 0.35em }
+.strip span, .fate, .legend li::before, .changes li::before { transition: background 0.6s }
+.rows .note { color: var(--bar-fill) }
+
+/* In our own colors, a mark is filled with its dye, but off the loom a hole is a dashed outline. */
+@media (forced-colors: none) {
+  .strip span, .fate { background: var(--dye); border-radius: 3px }
+  .legend li::before, .changes li::before { background: var(--dye); border-radius: 2px }
+  .strip .hole, .fate.hole, .legend .hole::before { color: var(--madder); background: none; outline: 1.5px dashed var(--madder); outline-offset: -1.5px }
+  .rows .note { --bar-fill: var(--dye); --bar-edge: none; --bar-height: 4px; --bar-radius: 2px }
+}
+
+/* In a high-contrast theme, it has its pattern and its edge. Those go under the strip's ages, and
+   need a taller bar, for which a row's age makes room. */
+@media (forced-colors: active) {
+  .strip span::after { content: ""; display: block; height: 10px }
+  .strip span::after, .fate, .legend li::before, .changes li::before { forced-color-adjust: none; background: var(--pattern); border: var(--edge) }
+  .rows .note { --bar-fill: var(--pattern); --bar-edge: var(--edge); --bar-height: clamp(6px, var(--knot) * 4, 10px); --bar-radius: 0; max-width: 100% }
+  .rows button { --age-line-height: 1 }
+}
 
 /* The layouts. There are four, and a rem in these queries is the browser's own, usually 16px.
 
@@ -335,13 +364,26 @@ dialog:has(.sampler) { width: min(44rem, 100vw - 1rem); padding: clamp(0.6rem, 2
 /* Phone and sideways: a row keeps its age, and its note becomes a bar that shows its fate. */
 @media (max-width: 36rem), (max-height: 30rem), (max-width: 56rem) and (orientation: landscape) {
   .loom { --knot: min((100cqw - 2rem) / var(--scene-width), 3px); width: calc(var(--knot) * var(--scene-width) + 1.5rem) }
-  .rows button { grid-template-columns: minmax(0, 1.2rem); padding-left: calc(var(--knot) * var(--chart-width) + 0.4rem); font-size: 0.85rem }
-  .rows .title { position: absolute; width: 1px; height: 1px; overflow: hidden; clip-path: inset(50%) }
-  .rows .note { grid-column: 1; width: 1rem; height: 4px; overflow: hidden; color: transparent; background: var(--fate); border-radius: 2px }
 
-  @media (forced-colors: active) {
-    .rows button { line-height: 1 }
-    .rows .note { forced-color-adjust: none; max-width: 100%; height: clamp(6px, var(--knot) * 4, 10px); border: var(--edge); border-radius: 0 }
+  .rows button {
+    grid-template-columns: minmax(0, 1.2rem);
+    padding-left: calc(var(--knot) * var(--chart-width) + 0.4rem);
+    font-size: 0.85rem;
+    line-height: var(--age-line-height, 1.15);
+  }
+
+  .rows .title { position: absolute; width: 1px; height: 1px; overflow: hidden; clip-path: inset(50%) }
+
+  .rows .note {
+    grid-column: 1;
+    width: 1rem;
+    height: var(--bar-height);
+    overflow: hidden;
+    color: transparent;
+    background: var(--bar-fill);
+    border: var(--bar-edge);
+    border-radius: var(--bar-radius);
+    forced-color-adjust: none;
   }
 }
 
@@ -359,22 +401,4 @@ dialog:has(.sampler) { width: min(44rem, 100vw - 1rem); padding: clamp(0.6rem, 2
 @media (max-width: 56rem) and (min-height: 40rem) {
   .to-mends { display: inline-flex; position: sticky; bottom: 0; box-shadow: 0 0.5rem 0.4rem 0.9rem var(--paper) }
   .panel:has(.to-mends) { scroll-padding-bottom: 4rem }
-}
-
-/* A high-contrast theme has no colors to spare, so there each fate is a pattern in the color of its text. */
-@media (forced-colors: active) {
-  .unpicked { --edge: none; --fate: linear-gradient(CanvasText 0 0) center / 100% 2px no-repeat }
-  .held { --edge: none; --fate: CanvasText }
-  .substituted { --edge: 1px solid CanvasText; --fate: repeating-linear-gradient(135deg, CanvasText 0 1.4px, Canvas 0 4.24px) }
-  .hole { --edge: 1px dotted CanvasText; --fate: none }
-  .mended { --edge: 2px solid CanvasText; --fate: none }
-
-  .strip span { background: none }
-  .strip span::after { content: ""; display: block; height: 10px; background: var(--fate) }
-  .strip span::after, .fate, .legend li::before, .changes li::before { forced-color-adjust: none; border: var(--edge); border-radius: 0 }
-
-  /* The look exempts what's pressed or current from the theme, which would leave it in our colors. */
-  .sampler [aria-current=true] { color: HighlightText }
-  .rows button { forced-color-adjust: auto }
-  .rows button.current:not(:focus-visible) { outline: 2px solid Highlight }
 }
