@@ -191,6 +191,7 @@ pub proof fn columns_give_the_odds(first: Life, row: Size) {
       == carpets[..done].count(carpet => is_unpicked_before(carpet, row))
   }
 
+  prove every at, line in all { line.fates[row].is_kept == happens_anyway(carpets[at], row) }
   prove every done in 0..=all.size {
     all[..done].count(line => line.fates[row].is_kept)
       == carpets[..done].count(carpet => happens_anyway(carpet, row))
